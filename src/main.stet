@@ -1,4 +1,4 @@
-// wall --listen HOST:PORT
+// STAFF_TOKENS=NAME:TOKEN,… wall --listen HOST:PORT
 //
 // Mirrors a climbing wall and its climbs, and keeps them in the folder that DATA names. README.md
 // describes the protocol.
@@ -6,6 +6,7 @@ import cli
 import net
 import system
 import tasks
+import server/config
 import server/listener
 import server/saved_state
 import ./state { database }
@@ -15,13 +16,13 @@ data Options is cli.Cli {
   listen: net.Address,  // where clients connect
 }
 
-fn serve(address: net.Address) {
+fn serve(address: net.Address, staff_tokens: config.Tokens) {
   has_listened = listener.serve(
     address.host,
     address.port,
     talk.options,
     port => Console.line("listening on {address.line_with_port(port)}"),
-    connection => talk.handle_connection(edit connection),
+    connection => talk.handle_connection(edit connection, staff_tokens),
     talk.send_goodbye,
   )
   if not has_listened { tasks.quit(1) }
@@ -30,5 +31,8 @@ fn serve(address: net.Address) {
 fn main() {
   system.private_file_modes()  // so that this machine's other users can't read what it saves
   options = cli.read<Options>("wall")
-  with saved_state.Store = database.open() { database.upkeep().run(() => serve(options.listen)) }
+  staff_tokens = config.tokens_from_env("STAFF_TOKENS")
+  with saved_state.Store = database.open() {
+    database.upkeep().run(() => serve(options.listen, staff_tokens))
+  }
 }

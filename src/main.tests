@@ -1,16 +1,89 @@
 // These tests run the real main on a simulated network, disk and clock.
-import server/scenarios { power_loss, start, write_bytes }
+import server/scenarios { checkpoint, count_writes_containing, power_loss, start, write_bytes }
 
 with scenarios
 
+const staff_token = "0123456789abcdef0123456789abcdef"
+
+// Starts the server, with a member of staff signed in on the connection "sam".
 fn with_server(scenario: fn()) {
-  scenarios.run(main, settings: ["--listen", "127.0.0.1:8090"], scenario)
+  settings = ["--listen", "127.0.0.1:8090", "STAFF_TOKENS=sam:{staff_token}"]
+  scenarios.run(main, settings: settings, () => {
+    sign_in_staff("sam")
+    scenario()
+  })
 }
 
 // Sends a request on the named connection, which stays open. Returns what arrives, which is empty
 // if nothing does.
 fn send(connection: Str, request: Str) -> Text {
   write_bytes(connection, "{request}\n", 10s).bytes().utf8_lossy().trim_end()
+}
+
+fn sign_in_staff(connection: Str) { expect send(connection, "staff {staff_token}") == "ok" }
+
+// Enrolls a member and signs them in on the connection of that name. Returns their token.
+fn join(name: Str) -> Text {
+  token: Text = send("sam", "enroll {name}").trim_prefix("ok ")
+  expect send(name, "member {name} {token}") == "ok"
+  token
+}
+
+// ## Signing in
+
+test "a stranger is turned away, and the lines that follow aren't run" {
+  with_server(() => {
+    token = join("ann")
+    _ = join("bo")
+    first_lines = [
+      "holds",
+      "staff guess",
+      "staff {token}",
+      "member bo {token}",
+      "member cy {token}",
+      "member ann {staff_token}",
+    ]
+    for i, line in first_lines {
+      reply = write_bytes("stranger-{i}", "{line}\nholds\n", 1s)
+      expect reply.bytes() == "err denied\n"
+      expect reply.is_closed()
+    }
+  })
+}
+
+test "a member can't do what staff do" {
+  with_server(() => {
+    _ = join("ann")
+    for request in ["place jug 1 2 3", "enroll bo", "revoke ann"] {
+      expect send("ann", request) == "err forbidden"
+    }
+
+    expect send("ann", "holds") == "ok 0"
+  })
+}
+
+test "a token that is revoked or replaced stops working on an open connection" {
+  with_server(() => {
+    _ = join("ann")
+    _ = join("bo")
+    expect send("sam", "revoke ann") == "ok"
+    expect send("sam", "revoke ann") == "err no_member"
+    expect send("ann", "holds") == "err denied"
+
+    token: Text = send("sam", "enroll bo").trim_prefix("ok ")
+    expect send("bo", "place jug 1 2 3") == "err denied"
+    expect send("new tablet", "member bo {token}") == "ok"
+  })
+}
+
+test "a member's token is neither saved nor logged" {
+  with_server(() => {
+    since = checkpoint()
+    token = join("annabel")
+    expect count_writes_containing("annabel") > 0
+    expect count_writes_containing(token) == 0
+    expect since.places_reached(token) == []
+  })
 }
 
 // ## The wall
@@ -22,6 +95,7 @@ test "the holds that staff place survive a power failure" {
 
     power_loss()
     start([])
+    sign_in_staff("after")
     expect send("after", "holds") == "ok 2\nhold 1 jug 100 50 0\nhold 2 crimp 10000 0 359"
   })
 }
@@ -43,6 +117,7 @@ test "a line that isn't a command closes the connection, and the lines after it 
     reply = write_bytes("sam", "hello\nplace jug 1 2 3\n", 1s)
     expect reply.bytes() == "err unknown\n"
     expect reply.is_closed()
+    sign_in_staff("other")
     expect send("other", "holds") == "ok 0"
     expect send("other", "x".repeat(5_000)) == "err too_long"
   })

@@ -1,18 +1,32 @@
 // Parses a line into a request. README.md lists the commands.
+import ./people { Name }
 import ./rejection { Rejection }
 import ./wall { Angle, Coordinate, Hold, Kind, Point }
+
+pub type SignIn = staff(token: Text) | member(name: Name, token: Text)
 
 pub type Request = query(Query) | staff(StaffCommand)
 
 pub type Query = holds
 
-pub type StaffCommand = place(hold: Hold)
+pub type StaffCommand = enroll(name: Name) | revoke(name: Name) | place(hold: Hold)
+
+// Parses a connection's first line.
+pub fn parse_sign_in(line: [u8]) -> SignIn? {
+  match (try line.utf8()).words().list() {
+    ["staff", token] => :staff(token)
+    ["member", name, token] => :member(try Name.of(name), token)
+    else => none
+  }
+}
 
 pub fn parse(line: [u8]) -> Request {
   text = line.utf8() else fail Rejection.unknown
   var words = Words { rest: text }
   request: Request = match words.next() else "" {
     "holds" => :query(:holds)
+    "enroll" => :staff(:enroll(words.name()))
+    "revoke" => :staff(:revoke(words.name()))
     "place" => :staff(:place(words.hold()))
     else => fail Rejection.unknown
   }
@@ -37,6 +51,8 @@ fn Words.next(edit self) -> Text? {
 fn Words.word(edit self) -> Text { @next() else fail Rejection.bad }
 
 fn Words.number(edit self) -> Int { @word().parse_digits(10) else fail Rejection.bad }
+
+fn Words.name(edit self) -> Name { Name.of(@word()) else fail Rejection.bad }
 
 fn Words.coordinate(edit self) -> Coordinate { Coordinate.of(@number()) else fail Rejection.bad }
 

@@ -1,5 +1,12 @@
 // Why a request was rejected. The client gets "err" and the case's name, and nothing has changed.
 pub type Rejection =
-  | unknown  // There's no such command.
-  | bad      // An argument is missing, extra, malformed or out of range.
-  | full     // A quota is used up.
+  | unknown    // There's no such command.
+  | denied     // The client hasn't signed in, or its token is wrong or revoked.
+  | busy       // The client has to try again later.
+  | bad        // An argument is missing, extra, malformed or out of range.
+  | forbidden  // This person may not do that.
+  | no_member  // Nobody is enrolled under that name.
+  | full       // A quota is used up.
+
+// A stranger may be guessing tokens or speaking another protocol, so its later lines mustn't run.
+pub fn Rejection.ends_connection(self) -> Bool { self is :unknown | :denied }

@@ -1,13 +1,19 @@
-// The stored data.
+// The stored data, and the rules that every change to it has to follow.
 import server/saved_state
 import server/store
+import ./people { Actor, Caller, Name, TokenHash }
 import ./rejection { Rejection }
 import ./wall { Hold, HoldId }
 
 const max_holds = 5_000
+const max_members = 50_000
 
 pub type State {
   pub readonly holds: store.Table<HoldId, Hold> = store.Table(),
+  tokens: store.Table<Name, TokenHash> = store.Table(),
+
+  // Who the latest change was made for. The rules go by this.
+  pub readonly actor: Actor? = none,
 
   // Ids count from 1, and are never used again.
   holds_placed: Size = 0,
@@ -18,7 +24,47 @@ pub State is store.Tables
 pub const database = saved_state.Database<State>.new()
 
 pub State is saved_state.Stored {
-  fn rules(_before: State, _after: State, edit _tx: saved_state.Tx) {}
+  // This runs after every change, and nothing is saved if a rule is broken.
+  fn rules(before: State, after: State, edit tx: saved_state.Tx) {
+    is_staff = after.actor is some(:staff)
+
+    only_staff_set_holds = after.holds.all_changes(before.holds, (_, _, _) => is_staff)
+    kept_wall = tx.keeps_rule("only staff change the wall", only_staff_set_holds)
+    proved require kept_wall
+
+    only_staff_enroll = after.tokens.all_changes(before.tokens, (_, _, _) => is_staff)
+    kept_members = tx.keeps_rule("only staff enroll and revoke members", only_staff_enroll)
+    proved require kept_members
+  }
+}
+
+// ## People
+
+pub fn State.admits(self, caller: Caller) -> Bool {
+  match caller {
+    :staff => true
+    :member(name, token) => @tokens.get(name) == token
+  }
+}
+
+// Every change begins with this.
+pub fn State.act_for(edit self, caller: Caller) {
+  if not @admits(caller) { fail Rejection.denied }
+  @actor = match caller {
+    :staff => Actor.staff
+    :member(name, _) => Actor.member(name)
+  }
+}
+
+// If the member is already enrolled, their old token stops working.
+pub fn State.enroll(edit self, name: Name, token: TokenHash) {
+  if @tokens.size() >= max_members and not @tokens.has(name) { fail Rejection.full }
+  @tokens.put(name, token)
+}
+
+pub fn State.revoke(edit self, name: Name) {
+  if not @tokens.has(name) { fail Rejection.no_member }
+  @tokens.remove(name)
 }
 
 // ## The wall

@@ -2,49 +2,94 @@
 // what's on disk.
 import error
 import net
+import server/auth_throttle
+import server/config
 import server/listener
 import server/rules
 import server/store
 import ./commands
+import ./people { Caller }
 import ./protocol
 import ./queries
 import ./rejection { Rejection }
 import ./state { database }
 
 const max_line_size = 4_096
+const signed_in_idle_timeout = 30m
 
 pub const options: listener.Options = listener.Options {
-  idle_timeout: 30m,
+  idle_timeout: 30s,
   request_read_timeout: 30s,
   shutdown_timeout: 4s,
 }
 
-pub fn handle_connection(edit connection: listener.Connection) {
-  loop {
-    connection.mark_idle()  // A shutdown doesn't wait for a connection that is between requests.
-    line = connection.read_line(max_line_size)
-    reply = respond(line) catch e {
-      match e {
-        // The client may be speaking another protocol, so its later lines mustn't run as commands.
-        Rejection(:unknown) => return connection.send("err unknown\n")
-        Rejection(reason) => "err {reason.name}"
-        error.Error(failure) => {
-          Log.line("the store failed: {failure}")
-          return connection.send("err down\n")
-        }
+pub fn handle_connection(edit connection: listener.Connection, staff_tokens: config.Tokens) {
+  converse(edit connection, staff_tokens) catch e {
+    match e {
+      Rejection(reason) => connection.send("err {reason.name}\n")
+      error.Error(failure) => {
+        Log.line("the store failed: {failure}")
+        connection.send("err down\n")
       }
+      listener.EndReason(reason) => fail reason
+    }
+  }
+}
+
+// Answers requests until a failure ends the connection.
+fn converse(edit connection: listener.Connection, staff_tokens: config.Tokens) {
+  connection.mark_idle()  // A shutdown doesn't wait for a connection that is between requests.
+  first_line = connection.read_line(max_line_size)
+  caller = sign_in(connection.socket, first_line, staff_tokens)
+  connection.send("ok\n")
+  connection.idle_timeout = signed_in_idle_timeout
+
+  loop {
+    connection.mark_idle()
+    line = connection.read_line(max_line_size)
+    reply = respond(caller, line) catch Rejection(reason) {
+      if reason.ends_connection() { fail reason }
+      "err {reason.name}"
     }
 
     connection.send("{reply}\n")
   }
 }
 
-fn respond(line: [u8]) -> Text {
-  match protocol.parse(line) {
-    :query(query) => store.read_state(database.state(), state => queries.run(state, query))
-    :staff(command) => {
-      database.change(rules.no_caller(), (state, _) => commands.run_for_staff(edit state, command))
+fn sign_in(socket: net.Conn, line: [u8], staff_tokens: config.Tokens) -> Caller {
+  match protocol.parse_sign_in(line) else fail Rejection.denied {
+    :staff(token) => {
+      _ = verified(auth_throttle.verify_token_text(socket, token, staff_tokens))
+      :staff
     }
+    :member(name, token) => {
+      caller = Caller.member(name, people.hash_token(token))
+      source = auth_throttle.from_conn(socket).unless_long_token_text(token)
+      verified(auth_throttle.attempt(source, () => {
+        if database.state().admits(caller) { some(caller) } else { none }
+      }))
+    }
+  }
+}
+
+fn verified<T: Owned>(take outcome: auth_throttle.Outcome<T>) -> T {
+  match take outcome {
+    :valid(who) => who
+    :invalid => fail Rejection.denied
+    :try_later => fail Rejection.busy
+  }
+}
+
+fn respond(caller: Caller, line: [u8]) -> Text {
+  match protocol.parse(line) {
+    :query(query) => store.read_state(database.state(), state => {
+      if not state.admits(caller) { fail Rejection.denied }
+      queries.run(state, query)
+    })
+    :staff(command) => database.change(rules.no_caller(), (state, _) => {
+      state.act_for(caller)
+      commands.run_for_staff(edit state, command)
+    })
   }
 }
 
