@@ -1,0 +1,170 @@
+// Searches a climb's holds for a chain. The first slot is the start and the last is the finish. A
+// chain lists positions among the slots.
+import ./wall { Slot, Span, max_span }
+
+// ## What it means to reach
+
+// Both holds are on the wall, and no further apart than `span`.
+pub spec fn is_move(from: Slot, to: Slot, span: Int) -> Bool {
+  from.hold is some(a) and to.hold is some(b) and {
+    across = a.point.x - b.point.x
+    up = a.point.y - b.point.y
+    across * across + up * up <= span * span
+  }
+}
+
+// The chain goes from the start to the finish, and each of its moves is within `span`.
+pub spec fn is_chain(slots: [Slot], chain: [Size], span: Int) -> Bool {
+  chain.size >= 2
+    and chain[0] == 0
+    and chain[chain.size - 1] == slots.size - 1
+    and (every i in 0..chain.size { chain[i] < slots.size })
+    and every i in 1..chain.size { is_move(slots[chain[i - 1]], slots[chain[i]], span) }
+}
+
+pub spec fn has_no_chain(slots: [Slot], span: Int) -> Bool {
+  every chain: List<Size> { not is_chain(slots, chain, span) }
+}
+
+// ## Searching
+
+fn is_within(from: Slot, to: Slot, span: Span) -> Bool {
+  claim result == is_move(from, to, span)
+
+  from.hold is some(a) and to.hold is some(b) and a.point.squared_distance(b.point) <= span * span
+}
+
+// A hold is linked once the search has found a way from it to the finish.
+spec fn is_linked(next: [Size?], at: Int) -> Bool {
+  0 <= at < next.size and (at == next.size - 1 or next[at] is not none)
+}
+
+// Each link is a move to a hold that's linked too.
+spec fn links_are_moves(slots: [Slot], next: [Size?], span: Int) -> Bool {
+  next.size == slots.size and every from in 0..slots.size {
+    if next[from] is some(to) {
+      is_linked(next, to) and is_move(slots[from], slots[to], span)
+    }
+  }
+}
+
+// Every hold that's one move from `to` is linked.
+spec fn is_explored(slots: [Slot], next: [Size?], to: Int, span: Int) -> Bool {
+  0 <= to < slots.size and every from in 0..slots.size {
+    if is_move(slots[from], slots[to], span) { is_linked(next, from) }
+  }
+}
+
+// Working back from the finish, each hold of a chain is linked, so a start that isn't has no chain.
+proof fn search_misses_no_chain(slots: [Slot], next: [Size?], chain: [Size], span: Int) {
+  require next.size == slots.size, is_chain(slots, chain, span)
+  require every to in 0..slots.size {
+    if is_linked(next, to) { is_explored(slots, next, to, span) }
+  }
+
+  claim is_linked(next, 0)
+
+  prove every back in 0..chain.size { is_linked(next, chain[chain.size - 1 - back]) }
+  prove is_linked(next, chain[chain.size - 1 - (chain.size - 1)])
+}
+
+// Searches breadth first from the finish until it meets the start. Returns, for each hold that it
+// came to, the next hold on the way to the finish.
+fn link_to_finish(slots: [Slot], span: Span) -> List<Size?> {
+  require slots.size >= 2
+  claim links_are_moves(slots, result, span)
+  claim is_linked(result, 0) or has_no_chain(slots, span)
+
+  finish: Size = slots.size - 1
+  var next: List<Size?> = List.filled(slots.size, none)
+  var queue: List<Size> = [finish], done: Size = 0
+  while done < queue.size {
+    invariant links_are_moves(slots, next, span) and done <= queue.size
+    invariant every at in queue { is_linked(next, at) }
+    invariant every at in 0..slots.size {
+      if is_linked(next, at) { queue.has(at) }
+    }
+
+    invariant every i in 0..done { is_explored(slots, next, queue[i], span) }
+
+    if next[0] is not none { return next }
+    to = queue[done]
+    for from in 0..finish {
+      invariant links_are_moves(slots, next, span) and done < queue.size and queue[done] == to
+      invariant every at in queue { is_linked(next, at) }
+      invariant every at in 0..slots.size {
+        if is_linked(next, at) { queue.has(at) }
+      }
+
+      invariant every i in 0..done { is_explored(slots, next, queue[i], span) }
+      invariant every at in 0..from {
+        if is_move(slots[at], slots[to], span) { is_linked(next, at) }
+      }
+
+      if next[from] is none and is_within(slots[from], slots[to], span) {
+        next[from] = to
+        queue.push(from)
+      }
+    }
+
+    done += 1
+  }
+
+  prove every chain: List<Size> {
+    if is_chain(slots, chain, span) { is_linked(next, 0) }
+  } by {
+    search_misses_no_chain(slots, next, chain, span)
+  }
+
+  next
+}
+
+// Returns a chain with the fewest moves.
+pub fn find_chain(slots: [Slot], span: Span) -> List<Size>? {
+  require slots.size >= 2
+  claim if result is some(chain) { is_chain(slots, chain, span) } else { has_no_chain(slots, span) }
+
+  next = link_to_finish(slots, span)
+  if next[0] is none { return none }
+
+  var chain: List<Size> = [0], at: Size = 0
+  while next[at] is some(to) {
+    invariant is_linked(next, at)
+      and chain.size >= 1
+      and chain[0] == 0
+      and chain[chain.size - 1] == at
+    invariant every i in 0..chain.size { chain[i] < slots.size }
+    invariant every i in 1..chain.size { is_move(slots[chain[i - 1]], slots[chain[i]], span) }
+
+    chain.push(to)
+    at = to
+  }
+
+  chain
+}
+
+// The shortest span that a climb can be done with, and a chain that shows it.
+pub data Crux { span: Span, chain: List<Size> }
+
+// Returns none if no span is enough, because the start or the finish is gone.
+pub fn find_crux(slots: [Slot]) -> Crux? {
+  require slots.size >= 2
+  claim if result is some(crux) {
+    is_chain(slots, crux.chain, crux.span)
+      and (crux.span == 0 or has_no_chain(slots, crux.span - 1))
+  } else {
+    has_no_chain(slots, max_span)
+  }
+
+  var best = Crux { span: max_span, chain: try find_chain(slots, max_span) }, low: Span = 0
+  while low < best.span {
+    middle = (low + best.span) / 2
+    if find_chain(slots, middle) is some(chain) {
+      best = Crux { span: middle, chain }
+    } else {
+      low = middle + 1
+    }
+  }
+
+  best
+}
