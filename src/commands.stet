@@ -1,7 +1,7 @@
 // The commands that write. Each returns its reply. It edits a draft of the State, which is
 // discarded if the command is rejected.
 import ./people
-import ./protocol { StaffCommand }
+import ./protocol { MemberCommand, StaffCommand }
 import ./rejection { Rejection }
 import ./state { State }
 
@@ -18,5 +18,12 @@ pub fn run_for_staff(edit state: State, command: StaffCommand) -> Text {
       "ok"
     }
     :place(hold) => "ok {state.place_hold(hold)}"
+  }
+}
+
+pub fn run_for_member(edit state: State, command: MemberCommand) -> Text {
+  some(:member(member)) = state.actor else fail Rejection.forbidden
+  match command {
+    :set(holds, title) => "ok {state.set_climb(member, title, holds)}"
   }
 }

@@ -1,5 +1,7 @@
 // Words the lines that clients are sent.
-import ./wall { Hold, HoldId }
+import ./climb { Climb, ClimbId }
+import ./route { Route }
+import ./wall { Hold, HoldId, Span }
 
 // A reply of several lines begins with their number.
 pub fn listing(items: [Text]) -> Text {
@@ -13,3 +15,21 @@ pub fn hold(id: HoldId, on_wall: Hold) -> Text { "hold {id} {describe(on_wall)}"
 fn describe(on_wall: Hold) -> Text {
   "{on_wall.kind.name} {on_wall.point.x} {on_wall.point.y} {on_wall.angle}"
 }
+
+// A climb as it's listed for a viewer with this span.
+pub fn climb(id: ClimbId, listed: Climb, span: Span) -> Text {
+  fields: List<Text> = [
+    "climb {id} {listed.route.status(span).name}",
+    "needs={span_needed(listed.route)}",
+    "author={listed.author}",
+    "holds={ids(listed.route.ids())}",
+    "title={listed.title}",
+  ]
+  fields.join(" ")
+}
+
+fn span_needed(route: Route) -> Text {
+  if route.span_needed() is some(span) { "{span}" } else { "-" }
+}
+
+pub fn ids(holds: [HoldId]) -> Text { holds.map(id => "{id}").join(",") }

@@ -1,13 +1,17 @@
 // Parses a line into a request. README.md lists the commands.
+import unicode
+import ./climb { ClimbId, Title }
 import ./people { Name }
 import ./rejection { Rejection }
-import ./wall { Angle, Coordinate, Hold, Kind, Point }
+import ./wall { Angle, Coordinate, Hold, HoldId, Kind, Point, Span }
 
 pub type SignIn = staff(token: Text) | member(name: Name, token: Text)
 
-pub type Request = query(Query) | staff(StaffCommand)
+pub type Request = query(Query) | staff(StaffCommand) | member(MemberCommand)
 
-pub type Query = holds
+pub type Query = holds | list(span: Span, after: ClimbId?) | chain(climb: ClimbId, span: Span)
+
+pub type MemberCommand = set(holds: List<HoldId>, title: Title)
 
 pub type StaffCommand = enroll(name: Name) | revoke(name: Name) | place(hold: Hold)
 
@@ -25,6 +29,9 @@ pub fn parse(line: [u8]) -> Request {
   var words = Words { rest: text }
   request: Request = match words.next() else "" {
     "holds" => :query(:holds)
+    "list" => :query(:list(words.span(), if words.is_empty() { none } else { words.climb_id() }))
+    "chain" => :query(:chain(words.climb_id(), words.span()))
+    "set" => :member(:set(words.hold_ids(), words.title()))
     "enroll" => :staff(:enroll(words.name()))
     "revoke" => :staff(:revoke(words.name()))
     "place" => :staff(:place(words.hold()))
@@ -50,7 +57,16 @@ fn Words.next(edit self) -> Text? {
 
 fn Words.word(edit self) -> Text { @next() else fail Rejection.bad }
 
-fn Words.number(edit self) -> Int { @word().parse_digits(10) else fail Rejection.bad }
+fn Words.number(edit self) -> Int { parse_number(@word()) }
+
+fn Words.climb_id(edit self) -> ClimbId { ClimbId(@number()) }
+
+fn Words.hold_ids(edit self) -> List<HoldId> {
+  word = @word()
+  word.split(',').list().map(id => HoldId(parse_number(id)))
+}
+
+fn Words.span(edit self) -> Span { Span.of(@number()) else fail Rejection.bad }
 
 fn Words.name(edit self) -> Name { Name.of(@word()) else fail Rejection.bad }
 
@@ -64,3 +80,11 @@ fn Words.hold(edit self) -> Hold {
   kind = Kind.from_name(@word()) else fail Rejection.bad
   Hold { kind, point: @point(), angle: @angle() }
 }
+
+// A title is the rest of the line.
+fn Words.title(edit self) -> Title {
+  rest = replace(edit @rest, "")
+  Title.of(unicode.trim(rest)) else fail Rejection.bad
+}
+
+fn parse_number(word: Str) -> Int { word.parse_digits(10) else fail Rejection.bad }

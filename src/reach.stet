@@ -146,15 +146,15 @@ pub fn find_chain(slots: [Slot], span: Span) -> List<Size>? {
 // The shortest span that a climb can be done with, and a chain that shows it.
 pub data Crux { span: Span, chain: List<Size> }
 
-// Returns none if no span is enough, because the start or the finish is gone.
+// There's no crux if no span is enough, because the start or the finish is gone.
+pub spec fn is_crux(slots: [Slot], found: Crux?) -> Bool {
+  crux = found else return has_no_chain(slots, max_span)
+  is_chain(slots, crux.chain, crux.span) and (crux.span == 0 or has_no_chain(slots, crux.span - 1))
+}
+
 pub fn find_crux(slots: [Slot]) -> Crux? {
   require slots.size >= 2
-  claim if result is some(crux) {
-    is_chain(slots, crux.chain, crux.span)
-      and (crux.span == 0 or has_no_chain(slots, crux.span - 1))
-  } else {
-    has_no_chain(slots, max_span)
-  }
+  claim is_crux(slots, result)
 
   var best = Crux { span: max_span, chain: try find_chain(slots, max_span) }, low: Span = 0
   while low < best.span {

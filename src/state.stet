@@ -1,15 +1,26 @@
 // The stored data, and the rules that every change to it has to follow.
 import server/saved_state
 import server/store
+import ./climb { Climb, ClimbId, Title }
 import ./people { Actor, Caller, Name, TokenHash }
 import ./rejection { Rejection }
-import ./wall { Hold, HoldId }
+import ./route { Route }
+import ./wall { Hold, HoldId, Slot }
 
 const max_holds = 5_000
 const max_members = 50_000
+const max_climbs = 10_000
+const max_climbs_per_author = 500
+
+pub data ClimbIndexes { author: store.Index<Text> }
+
+pub ClimbIndexes is store.Indexes<ClimbId, Climb> {
+  fn add_keys(edit self, _id: ClimbId, climb: Climb) { @author.add(climb.author) }
+}
 
 pub type State {
   pub readonly holds: store.Table<HoldId, Hold> = store.Table(),
+  pub readonly climbs: store.Table<ClimbId, Climb, store.InMemory, ClimbIndexes> = store.Table(),
   tokens: store.Table<Name, TokenHash> = store.Table(),
 
   // Who the latest change was made for. The rules go by this.
@@ -17,6 +28,7 @@ pub type State {
 
   // Ids count from 1, and are never used again.
   holds_placed: Size = 0,
+  climbs_set: Size = 0,
 }
 
 pub State is store.Tables
@@ -74,5 +86,22 @@ pub fn State.place_hold(edit self, hold: Hold) -> HoldId {
   @holds_placed += 1
   id = HoldId(@holds_placed)
   @holds.insert(id, hold)
+  id
+}
+
+// ## Climbs
+
+pub fn State.climb(self, id: ClimbId) -> Climb { @climbs.get(id) else fail Rejection.no_climb }
+
+pub fn State.route_of(self, holds: [HoldId]) -> Route {
+  route.choose(holds.map(id => Slot { id, hold: @holds.get(id) }))
+}
+
+pub fn State.set_climb(edit self, author: Name, title: Title, holds: [HoldId]) -> ClimbId {
+  if @climbs.size() >= max_climbs { fail Rejection.full }
+  if @climbs.count_by(it => it.author, author) >= max_climbs_per_author { fail Rejection.full }
+  @climbs_set += 1
+  id = ClimbId(@climbs_set)
+  @climbs.insert(id, Climb(title, author, @route_of(holds)))
   id
 }

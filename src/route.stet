@@ -1,0 +1,55 @@
+// A climb's holds as they are on the wall, and who can get from its start to its finish.
+import server/store
+import ./reach { Crux, is_chain }
+import ./rejection { Rejection }
+import ./wall { HoldId, Slot, Span }
+
+const max_slots = 100
+
+// The start comes first and the finish last. The holds between them may be used in any order.
+pub type Slots = List<Slot> where 2 <= it.size <= max_slots
+
+// The crux is worked out once, so that listing a climb for a viewer takes one comparison.
+pub type Route { pub readonly slots: Slots, crux: Crux? }
+  claim reach.is_crux(@slots, @crux)
+
+// Only the slots are saved, so a crux that's read back can't be out of date.
+pub Route is store.Row
+
+pub Route is StandIn {
+  fn stand_in(self) -> List<Slot> { copy @slots }
+
+  fn from_stand_in(take slots: List<Slot>) -> Route? { Route(try Slots.of(slots)) }
+}
+
+pub fn Route.new(take slots: Slots) -> Route {
+  crux = reach.find_crux(slots)
+  Route { slots, crux }
+}
+
+// Makes a route of holds that someone chose. Each has to be on the wall, and listed once.
+pub fn choose(take slots: List<Slot>) -> Route {
+  if slots.any(slot => slot.hold is none) { fail Rejection.no_hold }
+  if Set.of(slots.map(slot => slot.id)).size != slots.size { fail Rejection.repeated }
+  Route(Slots.of(slots) else fail Rejection.bad)
+}
+
+pub fn Route.ids(self) -> List<HoldId> { @slots.map(slot => slot.id) }
+
+// The shortest span that the route can be climbed with, or none if its start or finish is gone.
+pub fn Route.span_needed(self) -> Span? { @crux?.span }
+
+pub type Status = reachable | too_far | broken
+
+pub fn Route.status(self, span: Span) -> Status {
+  // **Reach.** A climb is reachable exactly when a chain of its holds is within the viewer's span.
+  claim (result is :reachable) == any chain: List<Size> { is_chain(@slots, chain, span) }
+
+  crux = @crux else return :broken
+  if crux.span <= span { :reachable } else { :too_far }
+}
+
+// Returns the holds of a chain with the fewest moves.
+pub fn Route.chain(self, span: Span) -> List<HoldId>? {
+  reach.find_chain(@slots, span).map(chain => chain.map(at => @slots[at].id))
+}
