@@ -1,9 +1,11 @@
 // The commands that write. Each returns its reply. It edits a draft of the State, which is
 // discarded if the command is rejected.
+import ./lines
 import ./people
 import ./protocol { MemberCommand, StaffCommand }
 import ./rejection { Rejection }
 import ./state { State }
+import ./wall { Hold, HoldId }
 
 pub fn run_for_staff(edit state: State, command: StaffCommand) -> Text {
   if state.actor is not some(:staff) { fail Rejection.forbidden }
@@ -18,7 +20,15 @@ pub fn run_for_staff(edit state: State, command: StaffCommand) -> Text {
       "ok"
     }
     :place(hold) => "ok {state.place_hold(hold)}"
+    :move(id, point) => change_hold(edit state, id, Hold { ..state.hold(id), point })
+    :turn(id, angle) => change_hold(edit state, id, Hold { ..state.hold(id), angle })
+    :remove(id) => change_hold(edit state, id, none)
   }
+}
+
+fn change_hold(edit state: State, id: HoldId, now: Hold?) -> Text {
+  affected = state.change_hold(id, now)
+  lines.listing(affected.map(climb => lines.affected(climb, state.climb(climb))))
 }
 
 pub fn run_for_member(edit state: State, command: MemberCommand) -> Text {

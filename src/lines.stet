@@ -20,16 +20,27 @@ fn describe(on_wall: Hold) -> Text {
 pub fn climb(id: ClimbId, listed: Climb, span: Span) -> Text {
   fields: List<Text> = [
     "climb {id} {listed.route.status(span).name}",
+    "version={listed.version}",
     "needs={span_needed(listed.route)}",
     "author={listed.author}",
     "holds={ids(listed.route.ids())}",
+    "changed={ids(listed.changed_holds().map(slot => slot.id))}",
     "title={listed.title}",
   ]
   fields.join(" ")
+}
+
+// Tells the staff what their change to a hold did to a climb.
+pub fn affected(id: ClimbId, rechecked: Climb) -> Text {
+  "affected {id} version={rechecked.version} needs={span_needed(rechecked.route)}"
 }
 
 fn span_needed(route: Route) -> Text {
   if route.span_needed() is some(span) { "{span}" } else { "-" }
 }
 
-pub fn ids(holds: [HoldId]) -> Text { holds.map(id => "{id}").join(",") }
+pub fn ids(holds: [HoldId]) -> Text { joined(holds.map(id => "{id}")) }
+
+fn joined(items: [Text]) -> Text {
+  if items.is_empty() { "-" } else { items.join(",") }
+}

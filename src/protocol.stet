@@ -13,7 +13,13 @@ pub type Query = holds | list(span: Span, after: ClimbId?) | chain(climb: ClimbI
 
 pub type MemberCommand = set(holds: List<HoldId>, title: Title)
 
-pub type StaffCommand = enroll(name: Name) | revoke(name: Name) | place(hold: Hold)
+pub type StaffCommand =
+  | enroll(name: Name)
+  | revoke(name: Name)
+  | place(hold: Hold)
+  | move(hold: HoldId, to: Point)
+  | turn(hold: HoldId, to: Angle)
+  | remove(hold: HoldId)
 
 // Parses a connection's first line.
 pub fn parse_sign_in(line: [u8]) -> SignIn? {
@@ -35,6 +41,9 @@ pub fn parse(line: [u8]) -> Request {
     "enroll" => :staff(:enroll(words.name()))
     "revoke" => :staff(:revoke(words.name()))
     "place" => :staff(:place(words.hold()))
+    "move" => :staff(:move(words.hold_id(), words.point()))
+    "turn" => :staff(:turn(words.hold_id(), words.angle()))
+    "remove" => :staff(:remove(words.hold_id()))
     else => fail Rejection.unknown
   }
 
@@ -60,6 +69,8 @@ fn Words.word(edit self) -> Text { @next() else fail Rejection.bad }
 fn Words.number(edit self) -> Int { parse_number(@word()) }
 
 fn Words.climb_id(edit self) -> ClimbId { ClimbId(@number()) }
+
+fn Words.hold_id(edit self) -> HoldId { HoldId(@number()) }
 
 fn Words.hold_ids(edit self) -> List<HoldId> {
   word = @word()

@@ -36,6 +36,13 @@ pub fn choose(take slots: List<Slot>) -> Route {
 
 pub fn Route.ids(self) -> List<HoldId> { @slots.map(slot => slot.id) }
 
+pub fn Route.has(self, id: HoldId) -> Bool { @slots.any(slot => slot.id == id) }
+
+// Returns the route as it would be with one of its slots replaced.
+pub fn Route.replacing(self, id: HoldId, replacement: Slot) -> Route {
+  Route(@slots.map(slot => if slot.id == id { replacement } else { slot }))
+}
+
 // The shortest span that the route can be climbed with, or none if its start or finish is gone.
 pub fn Route.span_needed(self) -> Span? { @crux?.span }
 

@@ -47,8 +47,32 @@ pub State is saved_state.Stored {
     only_staff_enroll = after.tokens.all_changes(before.tokens, (_, _, _) => is_staff)
     kept_members = tx.keeps_rule("only staff enroll and revoke members", only_staff_enroll)
     proved require kept_members
+
+    if not tx.skips_proof {
+      // **Rechecking.** No change leaves a climb that's out of step with the wall.
+      proved require if before.mirrors_wall() { after.mirrors_wall() }
+    }
   }
 }
+
+// Every climb has each of its holds just as it is on the wall. No later hold can be taken for one
+// that's gone, since its id will be higher.
+spec fn State.mirrors_wall(self) -> Bool {
+  (every id: HoldId {
+    if @holds.row(id) is not none { Int(id) <= @holds_placed }
+  })
+    and every id: ClimbId {
+      if @climbs.row(id) is some(climb) {
+        every slot in climb.route.slots { @is_current(slot) }
+      }
+    }
+}
+
+spec fn State.is_current(self, slot: Slot) -> Bool {
+  slot.hold == @holds.row(slot.id) and Int(slot.id) <= @holds_placed
+}
+
+pub proof fn new_state_mirrors_wall() { claim State {}.mirrors_wall() }
 
 // ## People
 
@@ -87,6 +111,38 @@ pub fn State.place_hold(edit self, hold: Hold) -> HoldId {
   id = HoldId(@holds_placed)
   @holds.insert(id, hold)
   id
+}
+
+pub fn State.hold(self, id: HoldId) -> Hold { @holds.get(id) else fail Rejection.no_hold }
+
+// Moves or turns a hold, or removes it if `now` is none. Returns the climbs that were affected.
+pub fn State.change_hold(edit self, id: HoldId, now: Hold?) -> List<ClimbId> {
+  claim if succeeds and (old self).mirrors_wall() { @mirrors_wall() }
+
+  if now == @hold(id) { return [] }
+  if now is some(hold) { @holds.put(id, hold) } else { @holds.remove(id) }
+
+  var affected = List<ClimbId>()
+  climb_ids = @climbs.all().keys()
+  for done, climb_id in climb_ids {
+    invariant if (old self).mirrors_wall() {
+      every other: ClimbId {
+        if @climbs.row(other) is some(each) {
+          every slot in each.route.slots {
+            @is_current(slot) or (slot.id == id and climb_ids[done..].has(other))
+          }
+        }
+      }
+    }
+
+    var climb = @climbs.get(climb_id) else panic("the key was just listed")
+    if not climb.route.has(id) { continue }
+    climb.follow(Slot { id, hold: now })
+    @climbs.put(climb_id, climb)
+    affected.push(climb_id)
+  }
+
+  affected
 }
 
 // ## Climbs
