@@ -31,9 +31,13 @@ fn change_hold(edit state: State, id: HoldId, now: Hold?) -> Text {
   lines.listing(affected.map(climb => lines.affected(climb, state.climb(climb))))
 }
 
-pub fn run_for_member(edit state: State, command: MemberCommand) -> Text {
+pub fn run_for_member(edit state: State, command: MemberCommand, now: Moment) -> Text {
   some(:member(member)) = state.actor else fail Rejection.forbidden
   match command {
     :set(holds, title) => "ok {state.set_climb(member, title, holds)}"
+    :climbed(id, version) => {
+      state.record_ascent(id, version, member, now)
+      "ok"
+    }
   }
 }

@@ -1,6 +1,7 @@
 // Words the lines that clients are sent.
-import ./climb { Climb, ClimbId }
+import ./climb { Climb, ClimbId, Version }
 import ./route { Route }
+import ./state { Ascent, AscentKey, Snapshot }
 import ./wall { Hold, HoldId, Span }
 
 // A reply of several lines begins with their number.
@@ -10,7 +11,9 @@ pub fn listing(items: [Text]) -> Text {
   reply
 }
 
-pub fn hold(id: HoldId, on_wall: Hold) -> Text { "hold {id} {describe(on_wall)}" }
+pub fn hold(id: HoldId, now: Hold?) -> Text {
+  "hold {id} {if now is some(on_wall) { describe(on_wall) } else { "gone" }}"
+}
 
 fn describe(on_wall: Hold) -> Text {
   "{on_wall.kind.name} {on_wall.point.x} {on_wall.point.y} {on_wall.angle}"
@@ -33,6 +36,16 @@ pub fn climb(id: ClimbId, listed: Climb, span: Span) -> Text {
 // Tells the staff what their change to a hold did to a climb.
 pub fn affected(id: ClimbId, rechecked: Climb) -> Text {
   "affected {id} version={rechecked.version} needs={span_needed(rechecked.route)}"
+}
+
+pub fn snapshot(id: ClimbId, version: Version, saved: Snapshot) -> List<Text> {
+  heading: Text = "version {id} {version} author={saved.author} title={saved.title}"
+  [heading] + saved.slots.map(slot => hold(slot.id, slot.hold))
+}
+
+pub fn ascent(key: AscentKey, saved: Ascent) -> Text {
+  (id, version, climber) = key
+  "ascent {id} {version} {climber} {saved.recorded}"
 }
 
 fn span_needed(route: Route) -> Text {

@@ -9,6 +9,7 @@ import tasks
 import server/config
 import server/listener
 import server/saved_state
+import server/saved_state_disk
 import ./state { database }
 import ./talk
 
@@ -32,7 +33,7 @@ fn main() {
   system.private_file_modes()  // so that this machine's other users can't read what it saves
   options = cli.read<Options>("wall")
   staff_tokens = config.tokens_from_env("STAFF_TOKENS")
-  with saved_state.Store = database.open() {
+  with saved_state.Store = saved_state_disk.open(database) {
     database.upkeep().run(() => serve(options.listen, staff_tokens))
   }
 }

@@ -1,5 +1,7 @@
 // These tests run the real main on a simulated network, disk and clock.
-import server/scenarios { checkpoint, count_writes_containing, power_loss, start, write_bytes }
+import server/scenarios {
+  checkpoint, close, count_writes_containing, power_loss, start, wait, write_bytes,
+}
 
 with scenarios
 
@@ -221,5 +223,65 @@ test "a removed hold is no longer used, and a climb without its finish is broken
       ok 1
       climb 1 broken version=3 needs=- author=ann holds=1,2,3,4 changed=2,4 title=The Ladder
       """
+  })
+}
+
+// ## Ascents
+
+// Returns climb 1's ascents as a version and a name each, without their times.
+fn ascents(rest: Str = "") -> List<Text> {
+  reply = send("sam", "ascents 1 {rest}")
+  reply.lines()[1..].map(line => line.words().list()[2..4].join(" "))
+}
+
+test "an ascent stays with the version that was climbed" {
+  with_ladder(() => {
+    as_climbed = """
+      ok 5
+      version 1 1 author=ann title=The Ladder
+      hold 1 jug 100 0 0
+      hold 2 crimp 100 100 0
+      hold 3 pinch 100 200 0
+      hold 4 jug 100 300 0
+      """
+    expect send("bo", "climbed 1 1") == "ok"
+    _ = send("sam", "move 2 150 100")
+    _ = send("sam", "remove 3")
+
+    // Ann climbed it before the holds changed, and only records it now.
+    expect send("ann", "climbed 1 1") == "ok"
+    expect send("bo", "climbed 1 3") == "ok"
+
+    power_loss()
+    start([])
+    close("sam")
+    sign_in_staff("sam")
+    expect ascents() == ["1 ann", "1 bo", "3 bo"]
+    expect ascents("1 ann") == ["1 bo", "3 bo"]
+    expect send("sam", "show 1 1") == as_climbed
+    expect send("sam", "show 1 3").contains("hold 2 crimp 150 100 0\nhold 3 gone\n")
+  })
+}
+
+test "recording an ascent again keeps the first record" {
+  with_ladder(() => {
+    expect send("bo", "climbed 1 1") == "ok"
+    first = send("bo", "ascents 1")
+    expect first.starts_with("ok 1\nascent 1 1 bo 2027-03-01T09:00:")
+    wait(1m)
+    expect send("bo", "climbed 1 1") == "ok"
+    expect send("bo", "ascents 1") == first
+  })
+}
+
+test "an ascent needs a version that could have been climbed" {
+  with_ladder(() => {
+    expect send("bo", "climbed 1 2") == "err no_version"
+    expect send("bo", "climbed 1 0") == "err bad"
+    expect send("bo", "climbed 2 1") == "err no_climb"
+    expect send("bo", "ascents 2") == "err no_climb"
+    _ = send("sam", "remove 1")
+    expect send("bo", "climbed 1 2") == "err broken"
+    expect ascents() == []
   })
 }

@@ -1,6 +1,6 @@
 // Parses a line into a request. README.md lists the commands.
 import unicode
-import ./climb { ClimbId, Title }
+import ./climb { ClimbId, Title, Version }
 import ./people { Name }
 import ./rejection { Rejection }
 import ./wall { Angle, Coordinate, Hold, HoldId, Kind, Point, Span }
@@ -9,9 +9,16 @@ pub type SignIn = staff(token: Text) | member(name: Name, token: Text)
 
 pub type Request = query(Query) | staff(StaffCommand) | member(MemberCommand)
 
-pub type Query = holds | list(span: Span, after: ClimbId?) | chain(climb: ClimbId, span: Span)
+pub type Query =
+  | holds
+  | list(span: Span, after: ClimbId?)
+  | chain(climb: ClimbId, span: Span)
+  | show(climb: ClimbId, version: Version)
+  | ascents(climb: ClimbId, after: (Version, Name)?)
 
-pub type MemberCommand = set(holds: List<HoldId>, title: Title)
+pub type MemberCommand =
+  | set(holds: List<HoldId>, title: Title)
+  | climbed(climb: ClimbId, version: Version)
 
 pub type StaffCommand =
   | enroll(name: Name)
@@ -37,7 +44,13 @@ pub fn parse(line: [u8]) -> Request {
     "holds" => :query(:holds)
     "list" => :query(:list(words.span(), if words.is_empty() { none } else { words.climb_id() }))
     "chain" => :query(:chain(words.climb_id(), words.span()))
+    "show" => :query(:show(words.climb_id(), words.version()))
+    "ascents" => {
+      climb = words.climb_id()
+      :query(:ascents(climb, if words.is_empty() { none } else { (words.version(), words.name()) }))
+    }
     "set" => :member(:set(words.hold_ids(), words.title()))
+    "climbed" => :member(:climbed(words.climb_id(), words.version()))
     "enroll" => :staff(:enroll(words.name()))
     "revoke" => :staff(:revoke(words.name()))
     "place" => :staff(:place(words.hold()))
@@ -69,6 +82,8 @@ fn Words.word(edit self) -> Text { @next() else fail Rejection.bad }
 fn Words.number(edit self) -> Int { parse_number(@word()) }
 
 fn Words.climb_id(edit self) -> ClimbId { ClimbId(@number()) }
+
+fn Words.version(edit self) -> Version { Version.of(@number()) else fail Rejection.bad }
 
 fn Words.hold_id(edit self) -> HoldId { HoldId(@number()) }
 

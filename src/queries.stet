@@ -2,7 +2,7 @@
 import ./lines
 import ./protocol { Query }
 import ./rejection { Rejection }
-import ./state { State }
+import ./state { AscentKey, State }
 
 const page_size = 500
 
@@ -16,6 +16,13 @@ pub fn run(state: State, query: Query) -> Text {
     :chain(id, span) => {
       chain = state.climb(id).route.chain(span) else fail Rejection.unreachable
       "ok {lines.ids(chain)}"
+    }
+    :show(id, version) => lines.listing(lines.snapshot(id, version, state.snapshot(id, version)))
+    :ascents(id, after) => {
+      if not state.has_history(id) { fail Rejection.no_climb }
+      last_seen: AscentKey? = after.map(((version, climber)) => (id, version, climber))
+      page = state.ascents.all().under(id).after(last_seen).limit(page_size)
+      lines.listing(page.map(row => lines.ascent(row.key(), row.value())))
     }
   }
 }

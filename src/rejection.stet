@@ -8,6 +8,8 @@ pub type Rejection =
   | no_member    // Nobody is enrolled under that name.
   | no_hold      // There's no such hold on the wall.
   | no_climb     // There's no such climb.
+  | no_version   // The climb has no such version.
+  | broken       // That version has no start or no finish, so nobody can have climbed it.
   | repeated     // A climb would have the same hold twice.
   | unreachable  // No chain is within that span.
   | full         // A quota is used up.

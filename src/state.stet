@@ -1,10 +1,10 @@
 // The stored data, and the rules that every change to it has to follow.
 import server/saved_state
 import server/store
-import ./climb { Climb, ClimbId, Title }
+import ./climb { Climb, ClimbId, Title, Version }
 import ./people { Actor, Caller, Name, TokenHash }
 import ./rejection { Rejection }
-import ./route { Route }
+import ./route { Route, Slots }
 import ./wall { Hold, HoldId, Slot }
 
 const max_holds = 5_000
@@ -18,10 +18,21 @@ pub ClimbIndexes is store.Indexes<ClimbId, Climb> {
   fn add_keys(edit self, _id: ClimbId, climb: Climb) { @author.add(climb.author) }
 }
 
+// One version of a climb, as it was on the wall.
+pub data Snapshot { title: Title, author: Name, slots: Slots }
+
+// An ascent is filed under the version that was climbed, and who climbed it.
+pub type AscentKey = (ClimbId, Version, Name)
+pub data Ascent { recorded: Moment }
+
 pub type State {
   pub readonly holds: store.Table<HoldId, Hold> = store.Table(),
   pub readonly climbs: store.Table<ClimbId, Climb, store.InMemory, ClimbIndexes> = store.Table(),
   tokens: store.Table<Name, TokenHash> = store.Table(),
+
+  // These only ever grow.
+  versions: store.Table<(ClimbId, Version), Snapshot, store.OnDisk> = store.Table(),
+  pub readonly ascents: store.Table<AscentKey, Ascent, store.OnDisk> = store.Table(),
 
   // Who the latest change was made for. The rules go by this.
   pub readonly actor: Actor? = none,
@@ -47,6 +58,26 @@ pub State is saved_state.Stored {
     only_staff_enroll = after.tokens.all_changes(before.tokens, (_, _, _) => is_staff)
     kept_members = tx.keeps_rule("only staff enroll and revoke members", only_staff_enroll)
     proved require kept_members
+
+    // **Ascents.** An ascent names a version, and neither of them ever changes.
+    versions_are_fixed = after.versions.all_old_rows(before.versions, _ => false)
+    kept_versions = tx.keeps_rule("a version is never changed or removed", versions_are_fixed)
+    proved require kept_versions
+
+    ascents_are_fixed = after.ascents.all_changes(before.ascents, (key, was, _) => {
+      was is none and after.versions.has((key.0, key.1)) and after.actor == Actor.member(key.2)
+    })
+
+    kept_ascents =
+      tx.keeps_rule("a member only adds their own ascents, of real versions", ascents_are_fixed)
+    proved require kept_ascents
+
+    versions_are_true = after.climbs.all_changes(before.climbs, (id, _, now) => {
+      climb = now else return true
+      after.versions.get((id, climb.version))?.slots == climb.route.slots
+    })
+
+    tx.guard_rule("a climb's holds are those saved under its version", versions_are_true)
 
     if not tx.skips_proof {
       // **Rechecking.** No change leaves a climb that's out of step with the wall.
@@ -118,6 +149,7 @@ pub fn State.hold(self, id: HoldId) -> Hold { @holds.get(id) else fail Rejection
 // Moves or turns a hold, or removes it if `now` is none. Returns the climbs that were affected.
 pub fn State.change_hold(edit self, id: HoldId, now: Hold?) -> List<ClimbId> {
   claim if succeeds and (old self).mirrors_wall() { @mirrors_wall() }
+  claim @has_versions_of(old self)
 
   if now == @hold(id) { return [] }
   if now is some(hold) { @holds.put(id, hold) } else { @holds.remove(id) }
@@ -125,6 +157,7 @@ pub fn State.change_hold(edit self, id: HoldId, now: Hold?) -> List<ClimbId> {
   var affected = List<ClimbId>()
   climb_ids = @climbs.all().keys()
   for done, climb_id in climb_ids {
+    invariant @has_versions_of(old self)
     invariant if (old self).mirrors_wall() {
       every other: ClimbId {
         if @climbs.row(other) is some(each) {
@@ -138,7 +171,7 @@ pub fn State.change_hold(edit self, id: HoldId, now: Hold?) -> List<ClimbId> {
     var climb = @climbs.get(climb_id) else panic("the key was just listed")
     if not climb.route.has(id) { continue }
     climb.follow(Slot { id, hold: now })
-    @climbs.put(climb_id, climb)
+    @save_version(climb_id, climb)
     affected.push(climb_id)
   }
 
@@ -158,6 +191,36 @@ pub fn State.set_climb(edit self, author: Name, title: Title, holds: [HoldId]) -
   if @climbs.count_by(it => it.author, author) >= max_climbs_per_author { fail Rejection.full }
   @climbs_set += 1
   id = ClimbId(@climbs_set)
-  @climbs.insert(id, Climb(title, author, @route_of(holds)))
+  @save_version(id, Climb(title, author, @route_of(holds)))
   id
+}
+
+// Saves a climb that has a new version.
+fn State.save_version(edit self, id: ClimbId, take climb: Climb) {
+  snapshot = Snapshot { title: climb.title, author: climb.author, slots: climb.route.slots }
+  @versions.insert((id, climb.version), snapshot)
+  @climbs.put(id, climb)
+}
+
+// ## History
+
+spec fn State.has_versions_of(self, earlier: State) -> Bool {
+  every key: (ClimbId, Version) {
+    if earlier.versions.row(key) is some(snapshot) { @versions.row(key) == snapshot }
+  }
+}
+
+pub fn State.has_history(self, id: ClimbId) -> Bool { @versions.has((id, 1)) }
+
+pub fn State.snapshot(self, id: ClimbId, version: Version) -> Snapshot {
+  if not @has_history(id) { fail Rejection.no_climb }
+  @versions.get((id, version)) else fail Rejection.no_version
+}
+
+// The version needn't be the latest, since a hold may have moved while the climber came down.
+// Recording it a second time changes nothing.
+pub fn State.record_ascent(edit self, id: ClimbId, version: Version, climber: Name, now: Moment) {
+  if Route(@snapshot(id, version).slots).span_needed() is none { fail Rejection.broken }
+  key = (id, version, climber)
+  if not @ascents.has(key) { @ascents.insert(key, Ascent { recorded: now }) }
 }

@@ -90,9 +90,9 @@ fn respond(caller: Caller, line: [u8]) -> Text {
       state.act_for(caller)
       commands.run_for_staff(edit state, command)
     })
-    :member(command) => database.change(rules.no_caller(), (state, _) => {
+    :member(command) => database.change(rules.no_caller(), (state, tx) => {
       state.act_for(caller)
-      commands.run_for_member(edit state, command)
+      commands.run_for_member(edit state, command, tx.now)
     })
   }
 }
