@@ -1,8 +1,11 @@
 // One climb, and the rules for changing it. Other modules can't write its fields.
 import server/store
 import ./people { Name }
+import ./rejection { Rejection }
 import ./route { Route, Slots }
 import ./wall { Slot }
+
+const max_editors = 20
 
 pub type ClimbId = distinct Int
 pub type Version = Int where it >= 1
@@ -16,6 +19,7 @@ fn is_title(text: Str) -> Bool {
 pub type Climb {
   pub readonly title: Title,
   pub readonly author: Name,
+  pub readonly editors: List<Name> = [],
 
   // The version goes up whenever the route changes, whether a member or the staff changed it.
   pub readonly version: Version = 1,
@@ -38,10 +42,49 @@ pub fn Climb.changed_holds(self) -> List<Slot> {
 
 // Rechecks the climb after the staff have changed one of its holds.
 pub fn Climb.follow(edit self, changed: Slot) {
+  claim @route.ids() == (old @route).ids()
   claim every slot in @route.slots {
     slot == changed or (slot.id != changed.id and (old @route).slots.has(slot))
   }
 
   @route = @route.replacing(changed.id, changed)
   @version += 1
+}
+
+// ## Editing together
+
+pub fn Climb.invite(edit self, member: Name, editor: Name) {
+  if member != @author { fail Rejection.forbidden }
+  if editor == @author or @editors.has(editor) { return }
+  if @editors.size >= max_editors { fail Rejection.full }
+  @editors.push(editor)
+}
+
+pub fn Climb.uninvite(edit self, member: Name, editor: Name) {
+  if member != @author { fail Rejection.forbidden }
+  @editors.retain(each => each != editor)
+}
+
+// Gives the climb the holds that a member chose while looking at version `seen`. That accepts each
+// of them as it now is, so an editor may not do it while the author has a changed hold to look at.
+pub fn Climb.revise(edit self, member: Name, seen: Version, take route: Route) {
+  // **Edits.** An edit goes through exactly when it's made to the latest version, by the author or
+  // by an editor of a climb whose holds are all as they were chosen.
+  spec is_untouched = old @chosen == old @route.slots
+  spec is_allowed = member == old @author or ((old @editors).has(member) and is_untouched)
+  claim succeeds == (is_allowed and seen == old @version)
+  claim if succeeds { @route.slots == old route.slots and @chosen == @route.slots }
+
+  // Any other edit that was made to the same version is then refused.
+  claim if @route.slots != old @route.slots { @version > old @version }
+
+  if member != @author {
+    if not @editors.has(member) { fail Rejection.forbidden }
+    if @chosen != @route.slots { fail Rejection.needs_author }
+  }
+
+  if seen != @version { fail Rejection.stale }
+  if route.slots != @route.slots { @version += 1 }
+  @chosen = route.slots
+  @route = route
 }

@@ -32,9 +32,23 @@ fn change_hold(edit state: State, id: HoldId, now: Hold?) -> Text {
 }
 
 pub fn run_for_member(edit state: State, command: MemberCommand, now: Moment) -> Text {
-  some(:member(member)) = state.actor else fail Rejection.forbidden
+  some(:member(member)) = copy state.actor else fail Rejection.forbidden
   match command {
     :set(holds, title) => "ok {state.set_climb(member, title, holds)}"
+    :invite(id, editor) => {
+      if not state.is_member(editor) { fail Rejection.no_member }
+      state.update_climb(id, climb => climb.invite(member, editor))
+      "ok"
+    }
+    :uninvite(id, editor) => {
+      state.update_climb(id, climb => climb.uninvite(member, editor))
+      "ok"
+    }
+    :revise(id, seen, holds) => {
+      route = state.route_of(holds)
+      state.update_climb(id, climb => climb.revise(member, seen, route))
+      "ok {state.climb(id).version}"
+    }
     :climbed(id, version) => {
       state.record_ascent(id, version, member, now)
       "ok"

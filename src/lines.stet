@@ -26,6 +26,7 @@ pub fn climb(id: ClimbId, listed: Climb, span: Span) -> Text {
     "version={listed.version}",
     "needs={span_needed(listed.route)}",
     "author={listed.author}",
+    "editors={joined(listed.editors.map(editor => "{editor}"))}",
     "holds={ids(listed.route.ids())}",
     "changed={ids(listed.changed_holds().map(slot => slot.id))}",
     "title={listed.title}",

@@ -18,6 +18,9 @@ pub type Query =
 
 pub type MemberCommand =
   | set(holds: List<HoldId>, title: Title)
+  | invite(climb: ClimbId, editor: Name)
+  | uninvite(climb: ClimbId, editor: Name)
+  | revise(climb: ClimbId, seen: Version, holds: List<HoldId>)
   | climbed(climb: ClimbId, version: Version)
 
 pub type StaffCommand =
@@ -50,6 +53,9 @@ pub fn parse(line: [u8]) -> Request {
       :query(:ascents(climb, if words.is_empty() { none } else { (words.version(), words.name()) }))
     }
     "set" => :member(:set(words.hold_ids(), words.title()))
+    "invite" => :member(:invite(words.climb_id(), words.name()))
+    "uninvite" => :member(:uninvite(words.climb_id(), words.name()))
+    "edit" => :member(:revise(words.climb_id(), words.version(), words.hold_ids()))
     "climbed" => :member(:climbed(words.climb_id(), words.version()))
     "enroll" => :staff(:enroll(words.name()))
     "revoke" => :staff(:revoke(words.name()))

@@ -79,11 +79,34 @@ pub State is saved_state.Stored {
 
     tx.guard_rule("a climb's holds are those saved under its version", versions_are_true)
 
+    // **Consent.** A climb's holds change only with its author's consent.
+    authors_consent = after.climbs.all_changes(before.climbs, (_, was, now) => {
+      has_consent(after.actor, was else return true, now else return true)
+    })
+
+    kept_consent =
+      tx.keeps_rule("a climb is changed only with its author's consent", authors_consent)
+    proved require kept_consent
+
     if not tx.skips_proof {
       // **Rechecking.** No change leaves a climb that's out of step with the wall.
       proved require if before.mirrors_wall() { after.mirrors_wall() }
     }
   }
+}
+
+// An invitation is consent to ordinary edits. It doesn't cover replacing, dropping or accepting a
+// hold that the staff have changed.
+fn has_consent(actor: Actor?, was: Climb, now: Climb) -> Bool {
+  if now.author != was.author { return false }
+  if actor == Actor.member(was.author) { return true }
+  if now.editors != was.editors { return false }
+  if has_same_choices(was, now) { return true }
+  actor is some(:member(editor)) and was.editors.has(editor) and was.chosen == was.route.slots
+}
+
+fn has_same_choices(was: Climb, now: Climb) -> Bool {
+  now.chosen == was.chosen and now.route.ids() == was.route.ids()
 }
 
 // Every climb has each of its holds just as it is on the wall. No later hold can be taken for one
@@ -114,6 +137,8 @@ pub fn State.admits(self, caller: Caller) -> Bool {
   }
 }
 
+pub fn State.is_member(self, name: Name) -> Bool { @tokens.has(name) }
+
 // Every change begins with this.
 pub fn State.act_for(edit self, caller: Caller) {
   if not @admits(caller) { fail Rejection.denied }
@@ -125,12 +150,12 @@ pub fn State.act_for(edit self, caller: Caller) {
 
 // If the member is already enrolled, their old token stops working.
 pub fn State.enroll(edit self, name: Name, token: TokenHash) {
-  if @tokens.size() >= max_members and not @tokens.has(name) { fail Rejection.full }
+  if @tokens.size() >= max_members and not @is_member(name) { fail Rejection.full }
   @tokens.put(name, token)
 }
 
 pub fn State.revoke(edit self, name: Name) {
-  if not @tokens.has(name) { fail Rejection.no_member }
+  if not @is_member(name) { fail Rejection.no_member }
   @tokens.remove(name)
 }
 
@@ -171,7 +196,7 @@ pub fn State.change_hold(edit self, id: HoldId, now: Hold?) -> List<ClimbId> {
     var climb = @climbs.get(climb_id) else panic("the key was just listed")
     if not climb.route.has(id) { continue }
     climb.follow(Slot { id, hold: now })
-    @save_version(climb_id, climb)
+    @save_climb(climb_id, climb)
     affected.push(climb_id)
   }
 
@@ -191,14 +216,29 @@ pub fn State.set_climb(edit self, author: Name, title: Title, holds: [HoldId]) -
   if @climbs.count_by(it => it.author, author) >= max_climbs_per_author { fail Rejection.full }
   @climbs_set += 1
   id = ClimbId(@climbs_set)
-  @save_version(id, Climb(title, author, @route_of(holds)))
+  climb = Climb(title, author, @route_of(holds))
+  if @climbs.has(id) { panic("a climb's id was used again") }
+  @save_climb(id, climb)
   id
 }
 
-// Saves a climb that has a new version.
-fn State.save_version(edit self, id: ClimbId, take climb: Climb) {
-  snapshot = Snapshot { title: climb.title, author: climb.author, slots: climb.route.slots }
-  @versions.insert((id, climb.version), snapshot)
+pub fn State.update_climb(edit self, id: ClimbId, make_edit: fn(edit Climb) fails Rejection) {
+  var climb = @climb(id)
+  make_edit(edit climb)
+  @save_climb(id, climb)
+}
+
+// Saves a climb, and adds its version to the history if that's a new one.
+fn State.save_climb(edit self, id: ClimbId, take climb: Climb) {
+  key = (id, climb.version)
+  if not @versions.has(key) {
+    @versions.insert(key, Snapshot {
+      title: climb.title,
+      author: climb.author,
+      slots: climb.route.slots,
+    })
+  }
+
   @climbs.put(id, climb)
 }
 
