@@ -3,7 +3,7 @@ import server/store
 import ./people { Name }
 import ./rejection { Rejection }
 import ./route { Route, Slots }
-import ./wall { Slot }
+import ./wall { HoldId, Slot }
 
 const max_editors = 20
 
@@ -87,4 +87,27 @@ pub fn Climb.revise(edit self, member: Name, seen: Version, take route: Route) {
   if route.slots != @route.slots { @version += 1 }
   @chosen = route.slots
   @route = route
+}
+
+// ## Substitutes
+
+// Puts `substitute` in the place of one changed hold. Any others still wait for the author.
+pub fn Climb.accept(edit self, member: Name, seen: Version, replaced: HoldId, substitute: Slot) {
+  claim if succeeds {
+    member == old @author and seen == old @version and @version > seen
+  }
+
+  claim if succeeds {
+    @route.slots
+      == (old @route).slots.map(slot => if slot.id == replaced { substitute } else { slot })
+  }
+
+  if member != @author { fail Rejection.forbidden }
+  if seen != @version { fail Rejection.stale }
+  if not @changed_holds().any(slot => slot.id == replaced) { fail Rejection.unchanged }
+  if @route.has(substitute.id) { fail Rejection.repeated }
+
+  @chosen = @chosen.map(slot => if slot.id == replaced { substitute } else { slot })
+  @route = @route.replacing(replaced, substitute)
+  @version += 1
 }

@@ -5,7 +5,7 @@ import ./people
 import ./protocol { MemberCommand, StaffCommand }
 import ./rejection { Rejection }
 import ./state { State }
-import ./wall { Hold, HoldId }
+import ./wall { Hold, HoldId, Slot }
 
 pub fn run_for_staff(edit state: State, command: StaffCommand) -> Text {
   if state.actor is not some(:staff) { fail Rejection.forbidden }
@@ -47,6 +47,13 @@ pub fn run_for_member(edit state: State, command: MemberCommand, now: Moment) ->
     :revise(id, seen, holds) => {
       route = state.route_of(holds)
       state.update_climb(id, climb => climb.revise(member, seen, route))
+      "ok {state.climb(id).version}"
+    }
+    :accept(id, seen, replaced, substitute, as_seen) => {
+      // The author consented to the hold as it was suggested, and it may have changed since.
+      if state.hold(substitute) != as_seen { fail Rejection.stale }
+      slot = Slot { id: substitute, hold: as_seen }
+      state.update_climb(id, climb => climb.accept(member, seen, replaced, slot))
       "ok {state.climb(id).version}"
     }
     :climbed(id, version) => {

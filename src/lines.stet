@@ -1,7 +1,7 @@
 // Words the lines that clients are sent.
 import ./climb { Climb, ClimbId, Version }
-import ./route { Route }
 import ./state { Ascent, AscentKey, Snapshot }
+import ./substitutes { Suggestion }
 import ./wall { Hold, HoldId, Span }
 
 // A reply of several lines begins with their number.
@@ -24,7 +24,7 @@ pub fn climb(id: ClimbId, listed: Climb, span: Span) -> Text {
   fields: List<Text> = [
     "climb {id} {listed.route.status(span).name}",
     "version={listed.version}",
-    "needs={span_needed(listed.route)}",
+    "needs={span_or_dash(listed.route.span_needed())}",
     "author={listed.author}",
     "editors={joined(listed.editors.map(editor => "{editor}"))}",
     "holds={ids(listed.route.ids())}",
@@ -36,7 +36,13 @@ pub fn climb(id: ClimbId, listed: Climb, span: Span) -> Text {
 
 // Tells the staff what their change to a hold did to a climb.
 pub fn affected(id: ClimbId, rechecked: Climb) -> Text {
-  "affected {id} version={rechecked.version} needs={span_needed(rechecked.route)}"
+  "affected {id} version={rechecked.version} needs={span_or_dash(rechecked.route.span_needed())}"
+}
+
+// The words between the first and the last are the arguments of `accept`.
+pub fn substitute(id: ClimbId, version: Version, replaced: HoldId, suggestion: Suggestion) -> Text {
+  arguments = "{id} {version} {replaced} {suggestion.id} {describe(suggestion.hold)}"
+  "substitute {arguments} needs={span_or_dash(suggestion.span_needed)}"
 }
 
 pub fn snapshot(id: ClimbId, version: Version, saved: Snapshot) -> List<Text> {
@@ -49,8 +55,8 @@ pub fn ascent(key: AscentKey, saved: Ascent) -> Text {
   "ascent {id} {version} {climber} {saved.recorded}"
 }
 
-fn span_needed(route: Route) -> Text {
-  if route.span_needed() is some(span) { "{span}" } else { "-" }
+fn span_or_dash(needed: Span?) -> Text {
+  if needed is some(span) { "{span}" } else { "-" }
 }
 
 pub fn ids(holds: [HoldId]) -> Text { joined(holds.map(id => "{id}")) }

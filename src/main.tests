@@ -283,6 +283,66 @@ test "editors wait while a hold has changed, until the author keeps it" {
   })
 }
 
+// ## Substitutes
+
+test "a substitute is suggested to anyone, and goes in only when the author accepts it" {
+  with_ladder(() => {
+    expect send("ann", "invite 1 bo") == "ok"
+    expect send("bo", "suggest 1") == "ok 0"
+    _ = send("sam", "remove 2")
+    expect send("bo", "suggest 1") == """
+      ok 2
+      substitute 1 2 2 5 sloper 110 100 0 needs=101
+      substitute 1 2 2 6 crimp 130 100 90 needs=105
+      """
+
+    for other in ["bo", "sam"] {
+      expect send(other, "accept 1 2 2 5 sloper 110 100 0") == "err forbidden"
+    }
+
+    wait(10m)
+    expect listed("holds=") == "1,2,3,4" and listed("needs=") == "200"
+
+    expect send("ann", "accept 1 2 2 5 sloper 110 100 0") == "ok 3"
+    expect listed("holds=") == "1,5,3,4" and listed("needs=") == "101" and listed("changed=") == "-"
+  })
+}
+
+test "consent doesn't carry over to a substitute or a climb that has changed since" {
+  with_ladder(() => {
+    _ = send("sam", "remove 2")
+    _ = send("sam", "move 5 900 100")
+    expect send("ann", "accept 1 2 2 5 sloper 110 100 0") == "err stale"
+
+    _ = send("sam", "turn 3 10")
+    expect send("ann", "accept 1 2 2 6 crimp 130 100 90") == "err stale"
+    expect send("ann", "accept 1 3 1 6 crimp 130 100 90") == "err unchanged"
+    expect send("ann", "accept 1 3 2 1 jug 100 0 0") == "err repeated"
+
+    // Accepting one substitute doesn't accept the other change.
+    expect send("ann", "accept 1 3 2 6 crimp 130 100 90") == "ok 4"
+    expect listed("changed=") == "3"
+  })
+}
+
+test "a climb that lost its start and its finish can be mended one hold at a time" {
+  with_ladder(() => {
+    for request in ["remove 1", "remove 4", "place jug 100 0 0", "place jug 100 310 0"] {
+      _ = send("sam", request)
+    }
+
+    expect send("ann", "suggest 1") == """
+      ok 2
+      substitute 1 3 1 7 jug 100 0 0 needs=-
+      substitute 1 3 4 8 jug 100 310 0 needs=-
+      """
+    expect send("ann", "accept 1 3 1 7 jug 100 0 0") == "ok 4"
+    expect send("ann", "suggest 1") == "ok 1\nsubstitute 1 4 4 8 jug 100 310 0 needs=110"
+    expect send("ann", "accept 1 4 4 8 jug 100 310 0") == "ok 5"
+    expect send("ann", "chain 1 110") == "ok 7,2,3,8"
+  })
+}
+
 // ## Ascents
 
 // Returns climb 1's ascents as a version and a name each, without their times.

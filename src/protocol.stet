@@ -13,6 +13,7 @@ pub type Query =
   | holds
   | list(span: Span, after: ClimbId?)
   | chain(climb: ClimbId, span: Span)
+  | suggest(climb: ClimbId)
   | show(climb: ClimbId, version: Version)
   | ascents(climb: ClimbId, after: (Version, Name)?)
 
@@ -21,6 +22,7 @@ pub type MemberCommand =
   | invite(climb: ClimbId, editor: Name)
   | uninvite(climb: ClimbId, editor: Name)
   | revise(climb: ClimbId, seen: Version, holds: List<HoldId>)
+  | accept(climb: ClimbId, seen: Version, replaced: HoldId, substitute: HoldId, as_seen: Hold)
   | climbed(climb: ClimbId, version: Version)
 
 pub type StaffCommand =
@@ -47,6 +49,7 @@ pub fn parse(line: [u8]) -> Request {
     "holds" => :query(:holds)
     "list" => :query(:list(words.span(), if words.is_empty() { none } else { words.climb_id() }))
     "chain" => :query(:chain(words.climb_id(), words.span()))
+    "suggest" => :query(:suggest(words.climb_id()))
     "show" => :query(:show(words.climb_id(), words.version()))
     "ascents" => {
       climb = words.climb_id()
@@ -56,6 +59,9 @@ pub fn parse(line: [u8]) -> Request {
     "invite" => :member(:invite(words.climb_id(), words.name()))
     "uninvite" => :member(:uninvite(words.climb_id(), words.name()))
     "edit" => :member(:revise(words.climb_id(), words.version(), words.hold_ids()))
+    "accept" => :member(
+      :accept(words.climb_id(), words.version(), words.hold_id(), words.hold_id(), words.hold())
+    )
     "climbed" => :member(:climbed(words.climb_id(), words.version()))
     "enroll" => :staff(:enroll(words.name()))
     "revoke" => :staff(:revoke(words.name()))

@@ -3,6 +3,7 @@ import ./lines
 import ./protocol { Query }
 import ./rejection { Rejection }
 import ./state { AscentKey, State }
+import ./substitutes
 
 const page_size = 500
 
@@ -16,6 +17,14 @@ pub fn run(state: State, query: Query) -> Text {
     :chain(id, span) => {
       chain = state.climb(id).route.chain(span) else fail Rejection.unreachable
       "ok {lines.ids(chain)}"
+    }
+    :suggest(id) => {
+      climb = state.climb(id)
+      wall = state.holds.all().to_list()
+      lines.listing(climb.changed_holds().flat_map(chosen => {
+        suggestions = substitutes.suggest(climb.route, chosen, wall)
+        suggestions.map(each => lines.substitute(id, climb.version, chosen.id, each))
+      }))
     }
     :show(id, version) => lines.listing(lines.snapshot(id, version, state.snapshot(id, version)))
     :ascents(id, after) => {

@@ -13,6 +13,7 @@ pub type Rejection =
   | no_version    // The climb has no such version.
   | broken        // That version has no start or no finish, so nobody can have climbed it.
   | repeated      // A climb would have the same hold twice.
+  | unchanged     // That isn't one of the climb's changed holds, so it takes no substitute.
   | unreachable   // No chain is within that span.
   | full          // A quota is used up.
 

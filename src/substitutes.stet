@@ -1,0 +1,47 @@
+// Suggests holds to take the place of one that was moved, turned or removed. Nothing here changes a
+// climb.
+import ./route { Route }
+import ./wall { Angle, Hold, HoldId, Slot, Span, max_span }
+
+const search_radius = 75
+const max_candidates = 20
+const max_suggestions = 3
+
+// `span_needed` is what the climb would need after this one substitution.
+pub data Suggestion { id: HoldId, hold: Hold, span_needed: Span? }
+
+// `chosen` is the hold as it was before it changed. The best substitutes come first. Those leave
+// the climb needing no more span than it would with the hold put back, and then are the most like
+// it, by kind, place and angle in that order.
+pub fn suggest(route: Route, chosen: Slot, wall: [(HoldId, Hold)]) -> List<Suggestion> {
+  was = chosen.hold else panic("a hold is on the wall when it's chosen")
+
+  var nearby = wall.filter(((id, hold)) => {
+    hold.point.squared_distance(was.point) <= search_radius * search_radius and not route.has(id)
+  })
+
+  nearby.sort_by_int(((_, hold)) => hold.point.squared_distance(was.point))
+
+  var suggestions = nearby.first_items(max_candidates).map(((id, hold)) => {
+    span_needed = route.replacing(chosen.id, Slot { id, hold }).span_needed()
+    Suggestion { id, hold, span_needed }
+  })
+
+  // A climb whose start or finish is gone as well is equally out of reach with any substitute.
+  span_before = route.replacing(chosen.id, chosen).span_needed() else max_span
+  suggestions.sort_by(
+    each => (
+      max(each.span_needed else max_span, span_before),
+      each.hold.kind != was.kind,
+      each.hold.point.squared_distance(was.point),
+      turn_between(each.hold.angle, was.angle),
+    )
+  )
+  suggestions.truncate(max_suggestions)
+  suggestions
+}
+
+fn turn_between(a: Angle, b: Angle) -> Int {
+  one_way = (a - b).abs()
+  min(one_way, 360 - one_way)
+}
