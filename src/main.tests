@@ -1,7 +1,7 @@
 // These tests run the real main on a simulated network, disk and clock.
 import tasks
 import server/scenarios {
-  checkpoint, close, count_writes_containing, power_loss, start, wait, write_bytes,
+  checkpoint, close, count_writes_containing, power_loss, send_sigterm, start, wait, write_bytes,
 }
 
 with scenarios
@@ -400,5 +400,90 @@ test "an ascent needs a version that could have been climbed" {
     _ = send("sam", "remove 1")
     expect send("bo", "climbed 1 2") == "err broken"
     expect ascents() == []
+  })
+}
+
+// ## Live lists
+
+// Returns what has been pushed to a connection.
+fn receive(connection: Str) -> Text {
+  write_bytes(connection, "", 1s).bytes().utf8_lossy().trim_end()
+}
+
+test "a viewer gets the wall and its climbs, and then each change, for their own span" {
+  with_ladder(() => {
+    _ = send("sam", "remove 6")
+    expect send("bo", "watch 120") == """
+      ok
+      * hold 1 jug 100 0 0
+      * hold 2 crimp 100 100 0
+      * hold 3 pinch 100 200 0
+      * hold 4 jug 100 300 0
+      * hold 5 sloper 110 100 0
+      * climb 1 reachable version=1 needs=100 author=ann editors=- holds=1,2,3,4 changed=- title=The Ladder
+      * synced
+      """
+    _ = send("ann", "watch 160")
+
+    // A silent connection is closed, unless it's watching.
+    wait(2h)
+    expect write_bytes("sam", "", 1s).is_closed()
+    close("sam")
+    sign_in_staff("sam")
+
+    _ = send("sam", "move 2 100 40")
+    rest =
+      "version=2 needs=160 author=ann editors=- holds=1,2,3,4 changed=2 title=The Ladder\n* synced"
+    expect receive("bo") == "* hold 2 crimp 100 40 0\n* climb 1 too_far {rest}"
+    expect receive("ann") == "* hold 2 crimp 100 40 0\n* climb 1 reachable {rest}"
+
+    _ = send("sam", "remove 5")
+    expect receive("bo") == "* hold 5 gone\n* synced"
+  })
+}
+
+test "a viewer can edit, change their span and stop watching" {
+  with_ladder(() => {
+    _ = send("ann", "watch 120")
+    expect send("ann", "edit 1 1 1,3,4").starts_with("ok 2\n* climb 1 too_far version=2 needs=200 ")
+    expect send("ann", "climbed 1 2") == "ok"
+    expect send("ann", "watch 200").contains("\n* climb 1 reachable version=2 ")
+    expect send("ann", "unwatch") == "ok"
+    _ = send("sam", "remove 1")
+    expect receive("ann") == ""
+  })
+}
+
+test "an empty wall is synced at once, and a revoked viewer is cut off" {
+  with_server(() => {
+    _ = join("ann")
+    expect send("ann", "watch 170") == "ok\n* synced"
+    expect send("sam", "revoke ann") == "ok"
+    expect receive("ann") == "err denied"
+  })
+}
+
+test "a viewer who stops reading holds nobody up, and skips to the latest version" {
+  with_ladder(() => {
+    _ = send("bo", "watch 120")
+    moves = 600
+    for i in 1..=moves {
+      expect send("sam", "move 2 {100 + i} 100").starts_with("ok 1\n")
+    }
+
+    pushed = receive("bo").lines()
+    expect pushed.size < 3 * moves
+    expect pushed.last_items(3)[1].starts_with("* climb 1 too_far version={moves + 1} ")
+    expect pushed.last() == "* synced"
+  })
+}
+
+test "a shutdown doesn't wait for a viewer" {
+  with_ladder(() => {
+    _ = send("bo", "watch 120")
+    since = checkpoint()
+    send_sigterm()
+    expect since.exit_codes() == [0]
+    expect checkpoint().at - since.at < 1000
   })
 }

@@ -7,7 +7,12 @@ import ./wall { Angle, Coordinate, Hold, HoldId, Kind, Point, Span }
 
 pub type SignIn = staff(token: Text) | member(name: Name, token: Text)
 
-pub type Request = query(Query) | staff(StaffCommand) | member(MemberCommand)
+pub type Request =
+  | query(Query)
+  | staff(StaffCommand)
+  | member(MemberCommand)
+  | watch(Span)
+  | unwatch
 
 pub type Query =
   | holds
@@ -46,6 +51,8 @@ pub fn parse(line: [u8]) -> Request {
   text = line.utf8() else fail Rejection.unknown
   var words = Words { rest: text }
   request: Request = match words.next() else "" {
+    "watch" => :watch(words.span())
+    "unwatch" => :unwatch
     "holds" => :query(:holds)
     "list" => :query(:list(words.span(), if words.is_empty() { none } else { words.climb_id() }))
     "chain" => :query(:chain(words.climb_id(), words.span()))

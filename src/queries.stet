@@ -5,7 +5,7 @@ import ./rejection { Rejection }
 import ./state { AscentKey, State }
 import ./substitutes
 
-const page_size = 500
+const page_size = 200
 
 pub fn run(state: State, query: Query) -> Text {
   match query {

@@ -2,6 +2,7 @@
 import server/saved_state
 import server/store
 import ./climb { Climb, ClimbId, Title, Version }
+import ./news { News }
 import ./people { Actor, Caller, Name, TokenHash }
 import ./rejection { Rejection }
 import ./route { Route, Slots }
@@ -30,6 +31,8 @@ pub type State {
   pub readonly climbs: store.Table<ClimbId, Climb, store.InMemory, ClimbIndexes> = store.Table(),
   tokens: store.Table<Name, TokenHash> = store.Table(),
 
+  pub readonly news: News = News(),
+
   // These only ever grow.
   versions: store.Table<(ClimbId, Version), Snapshot, store.OnDisk> = store.Table(),
   pub readonly ascents: store.Table<AscentKey, Ascent, store.OnDisk> = store.Table(),
@@ -47,6 +50,12 @@ pub State is store.Tables
 pub const database = saved_state.Database<State>.new()
 
 pub State is saved_state.Stored {
+  // Announcing the changes here means that no command can forget to.
+  fn add_to_change(before: State, edit after: State, edit _tx: saved_state.Tx) {
+    for id in changed_keys(before.holds, after.holds) { after.news.announce(:hold(id)) }
+    for id in changed_keys(before.climbs, after.climbs) { after.news.announce(:climb(id)) }
+  }
+
   // This runs after every change, and nothing is saved if a rule is broken.
   fn rules(before: State, after: State, edit tx: saved_state.Tx) {
     is_staff = after.actor is some(:staff)
@@ -93,6 +102,19 @@ pub State is saved_state.Stored {
       proved require if before.mirrors_wall() { after.mirrors_wall() }
     }
   }
+}
+
+fn changed_keys<K: store.SavedKey, V: Copy + Owned + Equal, By: store.Indexes<K, V>>(
+  before: store.Table<K, V, store.InMemory, By>,
+  after: store.Table<K, V, store.InMemory, By>,
+) -> List<K> {
+  var keys = List<K>()
+  _ = after.all_changes(before, (key, _, _) => {
+    keys.push(key)
+    true
+  })
+
+  keys
 }
 
 // An invitation is consent to ordinary edits. It doesn't cover replacing, dropping or accepting a

@@ -5,14 +5,16 @@ import net
 import server/auth_throttle
 import server/config
 import server/listener
+import server/marks
 import server/rules
 import server/store
 import ./commands
+import ./feed { Feed }
 import ./people { Caller }
 import ./protocol
 import ./queries
 import ./rejection { Rejection }
-import ./state { database }
+import ./state { State, database }
 
 const max_line_size = 4_096
 const signed_in_idle_timeout = 30m
@@ -21,6 +23,8 @@ pub const options: listener.Options = listener.Options {
   idle_timeout: 30s,
   request_read_timeout: 30s,
   shutdown_timeout: 4s,
+  files_per_connection: 0,
+  memory_per_connection: 1 << 20,
 }
 
 pub fn handle_connection(edit connection: listener.Connection, staff_tokens: config.Tokens) {
@@ -42,17 +46,41 @@ fn converse(edit connection: listener.Connection, staff_tokens: config.Tokens) {
   first_line = connection.read_line(max_line_size)
   caller = sign_in(connection.socket, first_line, staff_tokens)
   connection.send("ok\n")
-  connection.idle_timeout = signed_in_idle_timeout
 
+  var live: Feed? = none
   loop {
-    connection.mark_idle()
-    line = connection.read_line(max_line_size)
-    reply = respond(caller, line) catch Rejection(reason) {
+    line = if edit live is some(feed) {
+      push_until_request(edit connection, caller, edit feed)
+    } else {
+      connection.idle_timeout = signed_in_idle_timeout
+      connection.mark_idle()
+      connection.read_line(max_line_size)
+    }
+
+    reply = respond(caller, line, edit live) catch Rejection(reason) {
       if reason.ends_connection() { fail reason }
       "err {reason.name}"
     }
 
     connection.send("{reply}\n")
+  }
+}
+
+// Keeps a viewer's list up to date, and returns their next request.
+fn push_until_request(
+  edit connection: listener.Connection,
+  caller: Caller,
+  edit feed: Feed,
+) -> List<u8> {
+  connection.idle_timeout = forever  // A viewer may only listen. TCP keepalive drops a dead one.
+  loop {
+    (batch, advanced) = read_as(caller, state => feed.next_batch(state))
+    feed = advanced
+    connection.send(batch)
+
+    news = database.watch(state => feed.is_behind(state) or not state.admits(caller))
+    connection.mark_idle()
+    return connection.read_line_or(max_line_size, news.key, () => news.is_due()) else continue
   }
 }
 
@@ -80,12 +108,27 @@ fn verified<T: Owned>(take outcome: auth_throttle.Outcome<T>) -> T {
   }
 }
 
-fn respond(caller: Caller, line: [u8]) -> Text {
+fn read_as<T: Copy + Owned>(
+  caller: Caller,
+  view: pure fn(State) -> T fails Rejection allowing marks.Rows,
+) -> T {
+  store.read_state(database.state(), state => {
+    if not state.admits(caller) { fail Rejection.denied }
+    view(state)
+  })
+}
+
+fn respond(caller: Caller, line: [u8], edit live: Feed?) -> Text {
   match protocol.parse(line) {
-    :query(query) => store.read_state(database.state(), state => {
-      if not state.admits(caller) { fail Rejection.denied }
-      queries.run(state, query)
-    })
+    :watch(span) => {
+      live = read_as(caller, state => Feed(state, span))
+      "ok"
+    }
+    :unwatch => {
+      live = none
+      "ok"
+    }
+    :query(query) => read_as(caller, state => queries.run(state, query))
     :staff(command) => database.change(rules.no_caller(), (state, _) => {
       state.act_for(caller)
       commands.run_for_staff(edit state, command)
