@@ -1,13 +1,25 @@
 // The commands that write. Each returns its reply. It edits a draft of the State, which is
 // discarded if the command is rejected.
 import ./lines
-import ./people
-import ./protocol { MemberCommand, StaffCommand }
+import ./people { Caller }
+import ./protocol { Command, MemberCommand, StaffCommand }
 import ./rejection { Rejection }
 import ./state { State }
 import ./wall { Hold, HoldId, Slot }
 
-pub fn run_for_staff(edit state: State, command: StaffCommand) -> Text {
+pub fn run(edit state: State, caller: Caller, command: Command, now: Moment) -> Text {
+  state.act_for(caller)
+  match command {
+    :staff(for_staff) => run_for_staff(edit state, for_staff)
+    :member(for_member) => run_for_member(edit state, for_member, now)
+    :retire(id) => {
+      state.retire_climb(id)
+      "ok"
+    }
+  }
+}
+
+fn run_for_staff(edit state: State, command: StaffCommand) -> Text {
   if state.actor is not some(:staff) { fail Rejection.forbidden }
   match command {
     :enroll(name) => {
@@ -31,7 +43,7 @@ fn change_hold(edit state: State, id: HoldId, now: Hold?) -> Text {
   lines.listing(affected.map(climb => lines.affected(climb, state.climb(climb))))
 }
 
-pub fn run_for_member(edit state: State, command: MemberCommand, now: Moment) -> Text {
+fn run_for_member(edit state: State, command: MemberCommand, now: Moment) -> Text {
   some(:member(member)) = copy state.actor else fail Rejection.forbidden
   match command {
     :set(holds, title) => "ok {state.set_climb(member, title, holds)}"

@@ -1,6 +1,6 @@
 // A viewer's live list: first everything that's on the wall, and then whatever changes.
 import ./lines
-import ./news { Stamp }
+import ./news { Stamp, Subject }
 import ./state { State }
 import ./wall { Span }
 
@@ -26,17 +26,25 @@ pub fn Feed.next_batch(take self, state: State) -> (Text, Feed) {
     sent = stamp
 
     // The viewer has never heard of something that went before they began to watch.
-    is_new = stamp > @began
-    match subject {
-      :hold(id) => {
-        hold = state.holds.get(id)
-        if hold is not none or is_new { batch.add("* {lines.hold(id, hold)}\n") }
-      }
-      :climb(id) => batch.add("* {lines.climb(id, state.climb(id), @span)}\n")
-    }
+    if stamp <= @began and is_gone(state, subject) { continue }
+    batch.add("* {line_about(state, subject, @span)}\n")
   }
 
   if sent == state.news.latest { batch.add("* synced\n") }
   @sent = sent
   (batch, self)
+}
+
+fn is_gone(state: State, subject: Subject) -> Bool {
+  match subject {
+    :hold(id) => not state.holds.has(id)
+    :climb(id) => not state.climbs.has(id)
+  }
+}
+
+fn line_about(state: State, subject: Subject, span: Span) -> Text {
+  match subject {
+    :hold(id) => lines.hold(id, state.holds.get(id))
+    :climb(id) => lines.climb(id, state.climbs.get(id) else return "climb {id} gone", span)
+  }
 }

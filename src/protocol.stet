@@ -7,12 +7,7 @@ import ./wall { Angle, Coordinate, Hold, HoldId, Kind, Point, Span }
 
 pub type SignIn = staff(token: Text) | member(name: Name, token: Text)
 
-pub type Request =
-  | query(Query)
-  | staff(StaffCommand)
-  | member(MemberCommand)
-  | watch(Span)
-  | unwatch
+pub type Request = query(Query) | command(Command) | watch(Span) | unwatch
 
 pub type Query =
   | holds
@@ -21,6 +16,8 @@ pub type Query =
   | suggest(climb: ClimbId)
   | show(climb: ClimbId, version: Version)
   | ascents(climb: ClimbId, after: (Version, Name)?)
+
+pub type Command = staff(StaffCommand) | member(MemberCommand) | retire(climb: ClimbId)
 
 pub type MemberCommand =
   | set(holds: List<HoldId>, title: Title)
@@ -62,6 +59,15 @@ pub fn parse(line: [u8]) -> Request {
       climb = words.climb_id()
       :query(:ascents(climb, if words.is_empty() { none } else { (words.version(), words.name()) }))
     }
+    verb => :command(parse_command(verb, edit words))
+  }
+
+  if not words.is_empty() { fail Rejection.bad }
+  request
+}
+
+fn parse_command(verb: Str, edit words: Words) -> Command {
+  match verb {
     "set" => :member(:set(words.hold_ids(), words.title()))
     "invite" => :member(:invite(words.climb_id(), words.name()))
     "uninvite" => :member(:uninvite(words.climb_id(), words.name()))
@@ -76,11 +82,9 @@ pub fn parse(line: [u8]) -> Request {
     "move" => :staff(:move(words.hold_id(), words.point()))
     "turn" => :staff(:turn(words.hold_id(), words.angle()))
     "remove" => :staff(:remove(words.hold_id()))
+    "retire" => :retire(words.climb_id())
     else => fail Rejection.unknown
   }
-
-  if not words.is_empty() { fail Rejection.bad }
-  request
 }
 
 // The part of a line that hasn't been parsed yet. Each method takes its value from the front.

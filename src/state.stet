@@ -88,9 +88,14 @@ pub State is saved_state.Stored {
 
     tx.guard_rule("a climb's holds are those saved under its version", versions_are_true)
 
-    // **Consent.** A climb's holds change only with its author's consent.
+    // **Consent.** A climb's holds change only with its author's consent. Staff may retire it.
     authors_consent = after.climbs.all_changes(before.climbs, (_, was, now) => {
-      has_consent(after.actor, was else return true, now else return true)
+      match (was, now) {
+        (some(earlier), some(later)) => has_consent(after.actor, earlier, later)
+        (none, some(added)) => after.actor == Actor.member(added.author)
+        (some(retired), none) => is_staff or after.actor == Actor.member(retired.author)
+        (none, none) => true
+      }
     })
 
     kept_consent =
@@ -248,6 +253,13 @@ pub fn State.update_climb(edit self, id: ClimbId, make_edit: fn(edit Climb) fail
   var climb = @climb(id)
   make_edit(edit climb)
   @save_climb(id, climb)
+}
+
+// Takes a climb off the list. Its versions and their ascents stay.
+pub fn State.retire_climb(edit self, id: ClimbId) {
+  author = @climb(id).author
+  if @actor is not some(:staff) and @actor != Actor.member(author) { fail Rejection.forbidden }
+  @climbs.remove(id)
 }
 
 // Saves a climb, and adds its version to the history if that's a new one.

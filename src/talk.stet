@@ -6,6 +6,7 @@ import server/auth_throttle
 import server/config
 import server/listener
 import server/marks
+import server/rate
 import server/rules
 import server/store
 import ./commands
@@ -18,6 +19,9 @@ import ./state { State, database }
 
 const max_line_size = 4_096
 const signed_in_idle_timeout = 30m
+
+// History is never removed, so this limits how fast one member can fill the disk.
+const member_writes = rate.Rate { name: "member writes", n: 2_000, per: 24h, burst: 2_000 }
 
 pub const options: listener.Options = listener.Options {
   idle_timeout: 30s,
@@ -129,14 +133,16 @@ fn respond(caller: Caller, line: [u8], edit live: Feed?) -> Text {
       "ok"
     }
     :query(query) => read_as(caller, state => queries.run(state, query))
-    :staff(command) => database.change(rules.no_caller(), (state, _) => {
-      state.act_for(caller)
-      commands.run_for_staff(edit state, command)
-    })
-    :member(command) => database.change(rules.no_caller(), (state, tx) => {
-      state.act_for(caller)
-      commands.run_for_member(edit state, command, tx.now)
-    })
+    :command(command) => {
+      if caller is :member(name, _) and not rate.spend(member_writes, name, 1) {
+        fail Rejection.busy
+      }
+
+      database.change(
+        rules.no_caller(),
+        (state, tx) => commands.run(edit state, caller, command, tx.now),
+      )
+    }
   }
 }
 
