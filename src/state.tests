@@ -1,0 +1,77 @@
+// These tests break each rule in `State.rules` on purpose, which the commands never do.
+import ./wall { Point }
+
+const jug = Hold { kind: :jug, point: Point { x: 0, y: 0 }, angle: 0 }
+const ladder = ClimbId(1)
+
+fn holds(ids: [Int]) -> List<HoldId> { ids.map(id => HoldId(id)) }
+
+// Ann has set a climb on holds 1 to 3, and invited Bo, who has climbed it. Hold 4 is spare.
+fn gym() -> State {
+  var state = State {}
+  for _ in 0..4 { _ = state.place_hold(jug) }
+  _ = state.set_climb("ann", "Ladder", holds([1, 2, 3]))
+  state.update_climb(ladder, climb => climb.invite("ann", "bo"))
+  state.record_ascent(ladder, 1, "bo", Moment.epoch())
+  state
+}
+
+fn is_allowed(before: State, actor: Actor, make_edit: fn(edit State) fails Rejection) -> Bool {
+  var after = copy before, tx = saved_state.fake_tx("", Moment.epoch())
+  after.actor = actor
+  make_edit(edit after)
+  saved_state.run_rules(before, after, edit tx)
+  tx.broken_rule is none
+}
+
+// Puts hold 4 in for hold 2, as if Ann had asked for it.
+fn substitute(edit state: State) {
+  route = state.route_of(holds([1, 4, 3]))
+  state.update_climb(ladder, climb => climb.revise("ann", climb.version, route))
+}
+
+test "only staff change the wall or the members" {
+  actor = each(Actor.staff, Actor.member("ann"))
+  expect is_allowed(gym(), actor, state => { _ = state.change_hold(HoldId(2), none) })
+    == (actor is :staff)
+  expect is_allowed(gym(), actor, state => state.enroll("cy", [0; 32])) == (actor is :staff)
+}
+
+test "an editor can change a climb's holds, but once one is gone only the author can" {
+  var state = gym()
+  expect is_allowed(state, :member("bo"), substitute)
+  expect not is_allowed(state, :member("cy"), substitute)
+  expect not is_allowed(state, :staff, substitute)
+
+  _ = state.change_hold(HoldId(2), none)
+  expect is_allowed(state, :member("ann"), substitute)
+  expect not is_allowed(state, :member("bo"), substitute)
+  expect not is_allowed(state, :staff, substitute)
+}
+
+test "an editor can't invite, retire or set a climb in the author's name" {
+  bo = Actor.member("bo")
+  expect not is_allowed(
+    gym(),
+    bo,
+    state => state.update_climb(ladder, climb => climb.invite("ann", "cy")),
+  )
+  expect not is_allowed(gym(), bo, state => state.climbs.remove(ladder))
+  expect not is_allowed(gym(), bo, state => { _ = state.set_climb("ann", "Fake", holds([1, 2])) })
+}
+
+test "history can't be rewritten" {
+  bo = Actor.member("bo")
+  expect not is_allowed(gym(), bo, state => state.versions.remove((ladder, 1)))
+  expect not is_allowed(gym(), bo, state => state.ascents.remove((ladder, 1, "bo")))
+  expect not is_allowed(gym(), bo, state => state.record_ascent(ladder, 1, "ann", Moment.epoch()))
+  expect not is_allowed(gym(), bo, state => {
+    state.ascents.put((ladder, 2, "bo"), Ascent { recorded: Moment.epoch() })
+  })
+}
+
+test "a climb can't get other holds under a version that's been saved" {
+  expect not is_allowed(gym(), :member("ann"), state => {
+    state.save_climb(ladder, Climb("Ladder", "ann", state.route_of(holds([1, 4, 3]))))
+  })
+}
