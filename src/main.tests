@@ -4,34 +4,9 @@ import server/scenarios {
   checkpoint, close, count_writes_containing, power_loss, send_sigterm, set_disk_fault, start, wait,
   write_bytes,
 }
+import ./scenes { join, receive, send, sign_in_staff, staff_token, with_server }
 
 with scenarios
-
-const staff_token = "0123456789abcdef0123456789abcdef"
-
-// Starts the server, with a member of staff signed in on the connection "sam".
-fn with_server(scenario: fn()) {
-  settings = ["--listen", "127.0.0.1:8090", "STAFF_TOKENS=sam:{staff_token}"]
-  scenarios.run(main, settings: settings, () => {
-    sign_in_staff("sam")
-    scenario()
-  })
-}
-
-// Sends a request on the named connection, which stays open. Returns what arrives, which is empty
-// if nothing does.
-fn send(connection: Str, request: Str) -> Text {
-  write_bytes(connection, "{request}\n", 10s).bytes().utf8_lossy().trim_end()
-}
-
-fn sign_in_staff(connection: Str) { expect send(connection, "staff {staff_token}") == "ok" }
-
-// Enrolls a member and signs them in on the connection of that name. Returns their token.
-fn join(name: Str) -> Text {
-  token: Text = send("sam", "enroll {name}").trim_prefix("ok ")
-  expect send(name, "member {name} {token}") == "ok"
-  token
-}
 
 // ## Signing in
 
@@ -405,11 +380,6 @@ test "an ascent needs a version that could have been climbed" {
 }
 
 // ## Live lists
-
-// Returns what has been pushed to a connection.
-fn receive(connection: Str) -> Text {
-  write_bytes(connection, "", 1s).bytes().utf8_lossy().trim_end()
-}
 
 test "a viewer gets the wall and its climbs, and then each change, for their own span" {
   with_ladder(() => {

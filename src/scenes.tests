@@ -1,0 +1,34 @@
+// Helpers for the tests that run the real main.
+import server/scenarios { write_bytes }
+import ./main
+
+pub const staff_token = "0123456789abcdef0123456789abcdef"
+
+// Starts the server, with a member of staff signed in on the connection "sam".
+pub fn with_server(scenario: fn()) {
+  settings = ["--listen", "127.0.0.1:8090", "STAFF_TOKENS=sam:{staff_token}"]
+  scenarios.run(main.main, settings: settings, () => {
+    sign_in_staff("sam")
+    scenario()
+  })
+}
+
+// Sends a request on the named connection, which stays open. Returns what arrives, which is empty
+// if nothing does.
+pub fn send(connection: Str, request: Str) -> Text {
+  write_bytes(connection, "{request}\n", 10s).bytes().utf8_lossy().trim_end()
+}
+
+pub fn sign_in_staff(connection: Str) { expect send(connection, "staff {staff_token}") == "ok" }
+
+// Enrolls a member and signs them in on the connection of that name. Returns their token.
+pub fn join(name: Str) -> Text {
+  token: Text = send("sam", "enroll {name}").trim_prefix("ok ")
+  expect send(name, "member {name} {token}") == "ok"
+  token
+}
+
+// Returns what has been pushed to a connection.
+pub fn receive(connection: Str) -> Text {
+  write_bytes(connection, "", 1s).bytes().utf8_lossy().trim_end()
+}
