@@ -17,6 +17,10 @@ data Options is cli.Cli {
   listen: net.Address,  // where clients connect
 }
 
+// Moving a hold rewrites every climb that uses it in one change, and the quotas let that be all of
+// them.
+const store_options = saved_state.Options { max_change_bytes: 256 << 20 }
+
 fn serve(address: net.Address, staff_tokens: config.Tokens) {
   has_listened = listener.serve(
     address.host,
@@ -33,7 +37,7 @@ fn main() {
   system.private_file_modes()  // so that this machine's other users can't read what it saves
   options = cli.read<Options>("wall")
   staff_tokens = config.tokens_from_env("STAFF_TOKENS")
-  with saved_state.Store = saved_state_disk.open(database) {
+  with saved_state.Store = saved_state_disk.open(database, store_options) {
     database.upkeep().run(() => serve(options.listen, staff_tokens))
   }
 }
