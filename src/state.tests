@@ -1,4 +1,4 @@
-// These tests break each rule in `State.rules` on purpose, which the commands never do.
+// Most of these tests break each rule in `State.rules` on purpose, which the commands never do.
 import ./wall { Point }
 
 const jug = Hold { kind: :jug, point: Point { x: 0, y: 0 }, angle: 0 }
@@ -74,4 +74,28 @@ test "a climb can't get other holds under a version that's been saved" {
   expect not is_allowed(gym(), :member("ann"), state => {
     state.save_climb(ladder, Climb("Ladder", "ann", state.route_of(holds([1, 4, 3]))))
   })
+}
+
+// ## Quotas
+
+test "an author has room for 500 climbs, and retiring one makes more" {
+  var state = gym()
+  for _ in 1..500 { _ = state.set_climb("ann", "More", holds([1, 2])) }
+  expect state.set_climb("ann", "Too many", holds([1, 2])) fails :full
+  expect state.set_climb("bo", "Mine", holds([1, 2])) == ClimbId(501)
+
+  state.actor = Actor.member("ann")
+  state.retire_climb(ladder)
+  expect state.set_climb("ann", "Again", holds([1, 2])) == ClimbId(502)
+}
+
+test "a climb has room for 100 holds and 20 editors" {
+  var state = gym()
+  for _ in 4..101 { _ = state.place_hold(jug) }
+  expect state.route_of(List.filled_by(100, i => HoldId(i + 1))).slots.size == 100
+  expect state.route_of(List.filled_by(101, i => HoldId(i + 1))) fails :bad
+
+  var climb = state.climb(ladder)
+  for i in 1..20 { climb.invite("ann", "editor_{i}") }
+  expect climb.invite("ann", "one_more") fails :full
 }

@@ -138,10 +138,10 @@ fn respond(caller: Caller, line: [u8], edit live: Feed?) -> Text {
         fail Rejection.busy
       }
 
-      database.change(
-        rules.no_caller(),
-        (state, tx) => commands.run(edit state, caller, command, tx.now),
-      )
+      database.change(rules.no_caller(), (state, tx) => {
+        if command is :staff(:revoke(_)) { tx.allow_when_full() }
+        commands.run(edit state, caller, command, tx.now)
+      })
     }
   }
 }
