@@ -4,6 +4,7 @@
 - **Who may edit a climb?** Members edit together, yet substitutes need the author's consent, and a helper's edit could put a substitute in by hand. So the author invites the editors, and only the author can edit while one of the climb's holds is moved, turned or gone.
 - **What is within a span?** We take the straight line between two holds on a flat wall. Feet, overhangs and the way that a hold faces don't count.
 - **Does turning a hold change a climb?** We say that it does. The climb gets a new version and its author is offered substitutes, though the span that it needs stays the same.
+- **Who is a member?** Staff enroll each by name and hand them a token, and viewers have to sign in too. Staff can issue a new token for a lost tablet, so they're trusted not to sign in as an author themselves.
 
 ## Rules that must always hold
 1. A climb is listed as reachable for me only if a chain of its holds joins its start to its finish within my span. If there is such a chain, it's listed as reachable.
@@ -13,3 +14,19 @@
 5. Nobody's edit overwrites a change that they haven't seen.
 6. Only staff change the wall.
 7. What the server has confirmed survives a crash.
+
+## Other rules
+- A hold that's put back exactly as it was chosen no longer counts as changed, though the climb still gets a new version.
+- A removed hold never comes back. Placing it again makes a new hold, which is then suggested as a substitute.
+- Two holds may be at the same point.
+- An edit that leaves the holds as they are makes no new version.
+- Substitutes come from the 20 holds nearest to where the changed one was, within 75 cm. Those that keep the climb's span come first, and then the same kind, the nearest and the least turned.
+- The author may accept any hold as a substitute, but only if it's still as they describe it.
+- A member has at most one ascent of each version, with the time that it was first recorded. It may be of an old version or a retired climb, but not of a broken version. It's taken on the member's word.
+- A retired climb can't be brought back. Its versions and ascents can still be read.
+- A revoked member's connections end at their next request, or at once if they're watching. Their climbs, invitations and ascents stay under their name, for whoever is next enrolled with it.
+- A name is 1 to 32 of a-z, 0-9 and _. A title is up to 100 bytes, with no control characters.
+- There's room for 5,000 holds, 50,000 members and 10,000 climbs, with up to 500 for one author. A climb has up to 100 holds and 20 editors.
+- A member may send 2,000 writes at once, and 2,000 more a day. Past that they get `err busy`.
+- A client has 30 seconds to sign in, and is dropped after 30 minutes of silence unless it's watching.
+- Other writes wait while a hold's climbs are rechecked. That takes about 3 seconds if all 10,000 use the hold and have 100 holds each.

@@ -1,3 +1,93 @@
 # Shared Climbing Wall Map
 
-A TCP server that mirrors a wall of holds and the climbs that members invent on it.
+A TCP server that mirrors a gym's wall of holds and the climbs that members invent on it. When staff move, turn or remove a hold, it rechecks every climb that uses the hold, and offers the author substitutes. Each viewer gets a live list for their own arm span.
+
+    stet build
+    export STAFF_TOKENS=sam:$(od -An -N16 -tx1 /dev/urandom | tr -d ' ')
+    DATA=data tmp/main --listen 127.0.0.1:7000
+
+STAFF_TOKENS is `name:token` pairs with commas between them, and DATA is the folder to save in. Connections aren't encrypted, so use a network that you trust or a TLS proxy.
+
+## An example
+Here are two connections, such as `nc 127.0.0.1 7000` makes. Sam is staff, and Ann is a member.
+
+    sam> staff SAMS_TOKEN
+         ok
+    sam> enroll ann
+         ok ANNS_TOKEN
+    sam> place jug 100 0 0
+         ok 1
+    sam> place crimp 100 120 0
+         ok 2
+    sam> place jug 100 240 0
+         ok 3
+    sam> place crimp 130 120 45
+         ok 4
+    ann> member ann ANNS_TOKEN
+         ok
+    ann> set 1,2,3 The Ladder
+         ok 1
+    ann> climbed 1 1
+         ok
+    sam> remove 2
+         ok 1
+         affected 1 version=2 needs=240
+    ann> watch 160
+         ok
+         * hold 1 jug 100 0 0
+         * hold 3 jug 100 240 0
+         * hold 4 crimp 130 120 45
+         * climb 1 too_far version=2 needs=240 author=ann editors=- holds=1,2,3 changed=2 title=The Ladder
+         * synced
+    ann> suggest 1
+         ok 1
+         substitute 1 2 2 4 crimp 130 120 45 needs=124
+    ann> accept 1 2 2 4 crimp 130 120 45
+         ok 3
+         * climb 1 reachable version=3 needs=124 author=ann editors=- holds=1,4,3 changed=- title=The Ladder
+         * synced
+
+## The protocol
+A request is a line of UTF-8. The first has to be `staff TOKEN` or `member NAME TOKEN`. The reply is `ok …` or `err WORD`, and a listing is `ok N` followed by N lines. Pushes begin with `*`, and never come inside a reply.
+
+Lengths are whole centimeters, with X and Y from 0 to 10,000, and an ANGLE is 0 to 359. A KIND is jug, crimp, sloper, pinch, pocket, edge or volume. HOLDS is ids with commas between them: the start, the holds allowed between in any order, and the finish.
+
+| Who | Request | Reply |
+|-|-|-|
+| Staff | `enroll NAME` | The member's token, which replaces any that they had |
+| | `revoke NAME` | |
+| | `place KIND X Y ANGLE` | The hold's id |
+| | `move HOLD X Y`, `turn HOLD ANGLE`, `remove HOLD` | A listing of the affected climbs |
+| Members | `set HOLDS TITLE` | The climb's id. It's at version 1 |
+| | `climbed CLIMB VERSION` | |
+| Author and editors | `edit CLIMB VERSION HOLDS` | The version now. VERSION is the one that you were looking at |
+| Author | `invite CLIMB NAME`, `uninvite CLIMB NAME` | |
+| | `accept CLIMB VERSION OLD NEW KIND X Y ANGLE` | The version now. Copy the arguments from a suggestion |
+| Author and staff | `retire CLIMB` | |
+| Anyone | `watch SPAN`, `unwatch` | |
+| | `holds` | A listing of the wall |
+| | `list SPAN [AFTER_CLIMB]` | A listing of up to 200 climbs |
+| | `chain CLIMB SPAN` | The holds of a chain with the fewest moves |
+| | `suggest CLIMB` | A listing of up to three substitutes for each changed hold, best first |
+| | `show CLIMB VERSION` | A listing of a heading, and then that version's holds as they were |
+| | `ascents CLIMB [AFTER_VERSION AFTER_NAME]` | A listing of up to 200 ascents |
+
+A climb is `reachable`, `too_far` for this span, or `broken` if its start or finish is gone. `needs` is the shortest span that it can be done with. `changed` is the holds that staff have changed since they were chosen. The author settles each with `accept`, or all of them with an `edit`, which may keep a moved hold or leave it out.
+
+`watch` pushes every hold and climb, and then each one that changes, with `* hold ID gone` or `* climb ID gone` for one that goes. At each `* synced`, what you have is the wall as it was at one moment. A slow viewer skips to the latest. Clear your list when a new `watch` gets its `ok`.
+
+src/rejection.stet explains the words after `err`, which mean that nothing changed. There are two more: `too_long` for a line over 4,096 bytes, and `down` if the store failed. Those two, `unknown` and `denied` close the connection. After `err down` or no reply, a write may or may not have been saved, so look before you repeat a `place` or a `set`.
+
+## What's proved
+- A climb's status is `reachable` exactly when a chain of its holds joins its start to its finish, with every move within the span. The span that it needs is the shortest for which that's so.
+- After every change, each climb has its holds just as they are on the wall.
+- A version or an ascent is never changed or removed once it's saved. A member can add only their own ascents, and only to a version that exists.
+- Which holds a climb has is changed only by its author, or by an invited editor while none of them is waiting as `changed`. Only the author can accept a substitute.
+- An edit or a substitute is refused unless it names the latest version.
+- Only staff change the wall or the members.
+
+The proofs take the store's library on trust, and take a caller to be who they signed in as.
+
+One rule is checked on every change, which isn't saved if it fails: a climb's holds are those saved under its version.
+
+The rest is only tested. That includes signing in, parsing requests, wording the lines, getting changes to viewers, choosing substitutes, that a chain has the fewest moves, and that confirmed writes survive a crash.
