@@ -82,7 +82,7 @@ src/rejection.stet explains the words after `err`, which mean that nothing chang
 - A climb's status is `reachable` exactly when a chain of its holds joins its start to its finish, with every move within the span. The span that it needs is the shortest for which that's so.
 - After every change, each climb has its holds just as they are on the wall.
 - A version or an ascent is never changed or removed once it's saved. A member can add only their own ascents, and only to a version that exists.
-- Which holds a climb has is changed only by its author, or by an invited editor while none of them is waiting as `changed`. Only the author can accept a substitute.
+- Which holds a climb has is changed only by its author, or by an invited editor while each of them is still as it was when it was chosen. Only the author can accept a substitute.
 - An edit or a substitute is refused unless it names the latest version.
 - Only staff change the wall or the members.
 

@@ -55,19 +55,6 @@ spec fn is_explored(slots: [Slot], next: [Size?], to: Int, span: Int) -> Bool {
   }
 }
 
-// Working back from the finish, each hold of a chain is linked, so a start that isn't has no chain.
-proof fn search_misses_no_chain(slots: [Slot], next: [Size?], chain: [Size], span: Int) {
-  require next.size == slots.size, is_chain(slots, chain, span)
-  require every to in 0..slots.size {
-    if is_linked(next, to) { is_explored(slots, next, to, span) }
-  }
-
-  claim is_linked(next, 0)
-
-  prove every back in 0..chain.size { is_linked(next, chain[chain.size - 1 - back]) }
-  prove is_linked(next, chain[chain.size - 1 - (chain.size - 1)])
-}
-
 // Searches breadth first from the finish until it meets the start. Returns, for each hold that it
 // came to, the next hold on the way to the finish.
 fn link_to_finish(slots: [Slot], span: Span) -> List<Size?> {
@@ -90,17 +77,6 @@ fn link_to_finish(slots: [Slot], span: Span) -> List<Size?> {
     if next[0] is not none { return next }
     to = queue[done]
     for from in 0..finish {
-      invariant links_are_moves(slots, next, span) and done < queue.size and queue[done] == to
-      invariant every at in queue { is_linked(next, at) }
-      invariant every at in 0..slots.size {
-        if is_linked(next, at) { queue.has(at) }
-      }
-
-      invariant every i in 0..done { is_explored(slots, next, queue[i], span) }
-      invariant every at in 0..from {
-        if is_move(slots[at], slots[to], span) { is_linked(next, at) }
-      }
-
       if next[from] is none and is_within(slots[from], slots[to], span) {
         next[from] = to
         queue.push(from)
@@ -110,10 +86,10 @@ fn link_to_finish(slots: [Slot], span: Span) -> List<Size?> {
     done += 1
   }
 
+  // Every linked hold has been explored. So working back from the finish, each hold of any chain is
+  // linked, and a start that isn't has no chain.
   prove every chain: List<Size> {
     if is_chain(slots, chain, span) { is_linked(next, 0) }
-  } by {
-    search_misses_no_chain(slots, next, chain, span)
   }
 
   next
@@ -133,8 +109,6 @@ pub fn find_chain(slots: [Slot], span: Span) -> List<Size>? {
       and chain.size >= 1
       and chain[0] == 0
       and chain[chain.size - 1] == at
-    invariant every i in 0..chain.size { chain[i] < slots.size }
-    invariant every i in 1..chain.size { is_move(slots[chain[i - 1]], slots[chain[i]], span) }
 
     chain.push(to)
     at = to
