@@ -57,6 +57,19 @@ test "a token that is revoked or replaced stops working on an open connection" {
   })
 }
 
+test "a revoked member's connection ends at their next request, whatever it is" {
+  with_server(() => {
+    _ = join("ann")
+    if each(false, true) { _ = send("ann", "retire 9\n".repeat(2_000)) }  // She's out of writes.
+    expect send("sam", "revoke ann") == "ok"
+
+    request = each("unwatch", "watch 100", "list many", "retire 9")
+    reply = write_bytes("ann", "{request}\n", 1s)
+    expect reply.bytes() == "err denied\n"
+    expect reply.is_closed()
+  })
+}
+
 test "a member's token is neither saved nor logged" {
   with_server(() => {
     since = checkpoint()

@@ -123,6 +123,8 @@ fn read_as<T: Copy + Owned>(
 }
 
 fn respond(caller: Caller, line: [u8], edit live: Feed?) -> Text {
+  // This covers the requests that never reach the store. The rest are checked there again.
+  if not database.state().admits(caller) { fail Rejection.denied }
   match protocol.parse(line) {
     :watch(span) => {
       live = read_as(caller, state => Feed(state, span))
