@@ -4,7 +4,7 @@ import server/scenarios {
   checkpoint, close, count_writes_containing, power_loss, send_sigterm, set_disk_fault, start, wait,
   write_bytes,
 }
-import ./scenes { join, receive, send, sign_in_staff, staff_token, with_server }
+import ./scenes { is_closed, join, receive, send, sign_in_staff, staff_token, with_server }
 
 with scenarios
 
@@ -27,6 +27,21 @@ test "a stranger is turned away, and the lines that follow aren't run" {
       expect reply.bytes() == "err denied\n"
       expect reply.is_closed()
     }
+  })
+}
+
+test "a client has 30 seconds to sign in, and then may be silent for 30 minutes" {
+  with_server(() => {
+    expect receive("stranger") == ""
+    wait(27s)
+    expect not is_closed("stranger")
+    wait(2s)
+    expect is_closed("stranger")
+
+    wait(29m)
+    expect not is_closed("sam")
+    wait(1m)
+    expect is_closed("sam")
   })
 }
 
@@ -103,6 +118,23 @@ test "a bad argument is rejected, and the connection stays open" {
     }
 
     expect send("sam", "holds") == "ok 0"
+  })
+}
+
+test "a span, a name or a number that's out of range is rejected" {
+  with_server(() => {
+    for request in [
+      "watch 15001",
+      "list -1",
+      "enroll Ann",
+      "enroll {"a".repeat(33)}",
+      "remove {"9".repeat(19)}",
+    ] {
+      expect send("sam", request) == "err bad"
+    }
+
+    expect send("sam", "list 15000") == "ok 0"
+    expect send("sam", "enroll {"a".repeat(32)}").starts_with("ok ")
   })
 }
 
@@ -411,7 +443,7 @@ test "a viewer gets the wall and its climbs, and then each change, for their own
 
     // A silent connection is closed, unless it's watching.
     wait(2h)
-    expect write_bytes("sam", "", 1s).is_closed()
+    expect is_closed("sam")
     close("sam")
     sign_in_staff("sam")
 

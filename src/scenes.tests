@@ -32,3 +32,5 @@ pub fn join(name: Str) -> Text {
 pub fn receive(connection: Str) -> Text {
   write_bytes(connection, "", 1s).bytes().utf8_lossy().trim_end()
 }
+
+pub fn is_closed(connection: Str) -> Bool { write_bytes(connection, "", 1s).is_closed() }

@@ -99,3 +99,17 @@ test "a climb has room for 100 holds and 20 editors" {
   for i in 1..20 { climb.invite("ann", "editor_{i}") }
   expect climb.invite("ann", "one_more") fails :full
 }
+
+test "there's room for 50,000 members, and then only for a new token or after a revoke" {
+  set_time_limit(120s)
+  var state = State {}
+  for i in 0..50_000 { state.enroll("member_{i}", [0; 32]) }
+  expect state.enroll("late", [0; 32]) fails :full
+
+  state.enroll("member_7", [1; 32])
+  expect state.admits(:member("member_7", [1; 32]))
+
+  state.revoke("member_7")
+  state.enroll("late", [0; 32])
+  expect state.enroll("member_7", [0; 32]) fails :full
+}

@@ -33,3 +33,10 @@ test "at most three are suggested, and none that's far away or already in the cl
   expect suggested([hold_at(175, 100), hold_at(176, 100)]) == [0]
   expect suggested([]) == []
 }
+
+test "the best hold is found if it's among the 20 nearest, and not if it's the 21st" {
+  crimp = hold_at(150, 100)
+  jugs = List.filled_by(20, i => hold_at(101 + i, 100, :jug))
+  expect suggested([crimp] + jugs[..19]) == [0, 1, 2]
+  expect suggested([crimp] + jugs) == [1, 2, 3]
+}
