@@ -1,196 +1,330 @@
-// Runs generated steps on the real server and on a plain model, which calls none of its code. After
-// each step, a viewer who has only been pushed changes has to have the model's list.
+// Runs generated steps on the real server and on a plain model, which calls none of its code. Each
+// reply has to be the model's, and so does the list of a viewer who has only been pushed changes.
 import server/scenarios
 import ./scenes { join, receive, send, with_server }
 
-// With so few of everything, steps often meet on the same hold or climb.
-type HoldNumber = Int where 1 <= it <= 5
-type ClimbNumber = Int where 1 <= it <= 2
+// With so few of everything, steps often meet on the same hold or climb. The gym opens with five
+// holds and two climbs, so the last of each number is of one that may not exist yet.
+type HoldNumber = Int where 1 <= it <= 6
+type ClimbNumber = Int where 1 <= it <= 3
 type Cell = Int where 0 <= it <= 6
+type QuarterTurns = Int where 0 <= it <= 3
+type Shape = jug | crimp
 type Member = ann | bo
 
 type Step =
+  | place(shape: Shape, x: Cell, y: Cell, turns: QuarterTurns)
   | move(hold: HoldNumber, x: Cell, y: Cell)
+  | turn(hold: HoldNumber, turns: QuarterTurns)
   | remove(hold: HoldNumber)
+  | set(member: Member, first: HoldNumber, count: HoldNumber)
   | invite(member: Member, climb: ClimbNumber, editor: Member)
+  | uninvite(member: Member, climb: ClimbNumber, editor: Member)
   | revise(member: Member, climb: ClimbNumber, is_late: Bool, first: HoldNumber, count: HoldNumber)
   | accept(member: Member, climb: ClimbNumber, is_late: Bool, out: HoldNumber, into: HoldNumber)
   | climbed(member: Member, climb: ClimbNumber, is_late: Bool)
+  | retire(member: Member?, climb: ClimbNumber)  // With no member, the staff ask.
 
-const viewer_span = 3
+const cell_size = 25
 
-// `chosen` has where each hold was when it was chosen, and `history` has where they all were in
-// each version.
+// ## The model
+
+data ModelHold { shape: Shape, x: Int, y: Int, angle: Int }
+
+// `chosen` has how each hold was when it was chosen, and `history` has how they all were in each
+// version.
 data ModelClimb {
   author: Member,
   editor: Member? = none,
-  holds: List<Int>,
-  chosen: Map<Int, (Int, Int)> = Map(),
+  is_retired: Bool = false,
+  holds: List<Int> = [],
+  chosen: Map<Int, ModelHold> = Map(),
   history: List<Text> = [],
 }
 
 data Model {
-  wall: Map<Int, (Int, Int)> = Map(),
+  wall: Map<Int, ModelHold> = Map(),
+  holds_placed: Int = 0,
   climbs: List<ModelClimb> = [],
   ascents: Set<(Int, Int, Member)> = Set(),
 }
 
-fn Model.layout(self, holds: [Int]) -> Text {
-  lines = holds.map(id => if @wall.get(id) is some((x, y)) {
-    "hold {id} jug {x} {y} 0"
-  } else {
-    "hold {id} gone"
-  })
+// The word that follows "err".
+data Refusal { word: Text }
 
-  lines.join("\n")
+fn refuse_if(is_refused: Bool, word: Str) {
+  if is_refused { fail Refusal { word } }
 }
 
-// Gives a new version to each climb that no longer looks like its last one.
-fn Model.note_versions(edit self) {
-  for i in 0..@climbs.size {
-    layout = @layout(@climbs[i].holds)
-    if @climbs[i].history.last() != layout { @climbs[i].history.push(layout) }
-  }
+fn ModelHold.words(self) -> Text { "{@shape.name} {@x} {@y} {@angle}" }
+
+fn distance(a: ModelHold, b: ModelHold) -> F64 {
+  F64((a.x - b.x).pow(2) + (a.y - b.y).pow(2)).sqrt()
 }
 
-fn Model.choose(edit self, climb: ClimbNumber, holds: [Int]) {
-  for id in holds {
-    @climbs[climb - 1].chosen[id] = @wall.get(id) else panic("it's on the wall")
-  }
-}
-
-fn Model.changed(self, climb: ModelClimb) -> List<Int> {
-  climb.holds.filter(id => @wall.get(id) != climb.chosen.get(id))
-}
-
-fn Model.can_climb(self, holds: [Int], span: Int) -> Bool {
-  var reached = Set.of([holds[0]])
+fn can_climb(holds: [ModelHold?], span: Int) -> Bool {
+  var reached = Set.of([0])
   for _ in holds {
     for from in reached.keys() {
-      for to in holds {
-        (ax, ay) = @wall.get(from) else continue
-        (bx, by) = @wall.get(to) else continue
-        if F64((ax - bx).pow(2) + (ay - by).pow(2)).sqrt() <= F64(span) { reached.add(to) }
+      for to, hold in holds {
+        (some(a), some(b)) = (holds[from], hold) else continue
+        if distance(a, b) <= F64(span) { reached.add(to) }
       }
     }
   }
 
-  reached.has(holds[holds.size - 1])
+  reached.has(holds.size - 1)
 }
+
+// The shortest span is the length of one of the moves.
+fn needs(holds: [ModelHold?]) -> Int? {
+  on_wall = holds.filter_map(hold => hold)
+  spans = on_wall.flat_map(a => on_wall.map(b => distance(a, b).ceil().to_int_clamped(0, 1_000)))
+  spans.sorted().first_where(span => can_climb(holds, span))
+}
+
+fn or_dash(span: Int?) -> Text { span.map(n => "{n}") else "-" }
 
 fn commas(ids: [Int]) -> Text {
   if ids.is_empty() { "-" } else { ids.map(id => "{id}").join(",") }
 }
 
-fn Model.line(self, number: ClimbNumber) -> Text {
+fn listing(lines: [Text]) -> Text { (["ok {lines.size}"] + lines).join("\n") }
+
+fn Model.hold(self, id: Int) -> ModelHold { @wall.get(id) else fail Refusal { word: "no_hold" } }
+
+fn Model.climb(self, number: Int) -> ModelClimb {
+  refuse_if(number > @climbs.size or @climbs[number - 1].is_retired, "no_climb")
+  @climbs[number - 1]
+}
+
+fn Model.look_up(self, holds: [Int]) -> List<ModelHold?> { holds.map(id => @wall.get(id)) }
+
+fn Model.hold_line(self, id: Int) -> Text { "hold {id} {@wall.get(id)?.words() else "gone"}" }
+
+fn Model.changed(self, climb: ModelClimb) -> List<Int> {
+  climb.holds.filter(id => @wall.get(id) != climb.chosen.get(id))
+}
+
+fn Model.climb_line(self, number: Int, span: Int) -> Text {
   climb = @climbs[number - 1]
-  needs = List.filled_by(10, span => span).find_where(span => @can_climb(climb.holds, span))
-  status = if @can_climb(climb.holds, viewer_span) {
+  holds = @look_up(climb.holds)
+  status = if can_climb(holds, span) {
     "reachable"
-  } else if needs is none {
+  } else if holds[0] is none or holds[holds.size - 1] is none {
     "broken"
   } else {
     "too_far"
   }
 
-  "* climb {number} {status} version={climb.history.size} needs={needs.map(n => "{n}") else "-"} "
+  "climb {number} {status} version={climb.history.size} needs={or_dash(needs(holds))} "
     + "author={climb.author.name} editors={climb.editor?.name else "-"} "
-    + "holds={commas(climb.holds)} changed={commas(@changed(climb))} title=t"
+    + "holds={commas(climb.holds)} changed={commas(@changed(climb))} title=t{number}"
 }
 
-// Takes the step on the server, and on the model if it should be allowed. Returns whether it
-// should, and the server's reply.
-fn Model.take_step(edit self, step: Step) -> (Bool, Text) {
-  match step {
-    :move(hold, x, y) => {
-      is_allowed = @wall.has(hold)
-      if is_allowed { @wall[hold] = (x, y) }
-      (is_allowed, send("sam", "move {hold} {x} {y}"))
-    }
-    :remove(hold) => (@wall.swap_remove(hold) is not none, send("sam", "remove {hold}"))
-    :invite(member, number, editor) => {
-      is_allowed = member == @climbs[number - 1].author
-      if is_allowed and editor != member { @climbs[number - 1].editor = editor }
-      (is_allowed, send(member.name, "invite {number} {editor.name}"))
-    }
-    :revise(member, number, is_late, first, count) => {
-      climb = copy @climbs[number - 1]
-      holds = List.filled_by(count, i => (first + i) % 5 + 1).filter(id => @wall.has(id))
-      may_edit = member == climb.author or (climb.editor == member and @changed(climb).is_empty())
-      is_allowed = may_edit and not is_late and holds.size >= 2
-      if is_allowed {
-        @climbs[number - 1].holds = holds
-        @choose(number, holds)
-      }
+// Gives a new version to each climb that no longer looks like its last one, and returns a line
+// about each of those.
+fn Model.note_versions(edit self) -> List<Text> {
+  var affected = List<Text>()
+  for i in 0..@climbs.size {
+    layout = @climbs[i].holds.map(id => @hold_line(id)).join("\n")
+    if @climbs[i].is_retired or @climbs[i].history.last() == layout { continue }
+    @climbs[i].history.push(layout)
+    span = or_dash(needs(@look_up(@climbs[i].holds)))
+    affected.push("affected {i + 1} version={@climbs[i].history.size} needs={span}")
+  }
 
-      (is_allowed, send(member.name, "edit {number} {climb.seen(is_late)} {commas(holds)}"))
+  affected
+}
+
+// Gives a climb these holds, of which `accepted` are chosen as they now are. Returns its version.
+fn Model.choose(edit self, number: Int, holds: [Int], accepted: [Int]) -> Int {
+  @climbs[number - 1].holds = holds
+  for id in accepted { @climbs[number - 1].chosen[id] = @hold(id) }
+  _ = @note_versions()
+  @climbs[number - 1].history.size
+}
+
+fn Model.change_hold(edit self, id: Int, now: ModelHold?) -> Text {
+  _ = @hold(id)
+  if now is some(hold) { @wall[id] = hold } else { @wall.swap_remove(id) }
+  listing(@note_versions())
+}
+
+// ## Steps
+
+// Some holds that are on the wall, in a row from the one after `first`.
+fn Model.pick(self, first: Int, count: Int) -> List<Int> {
+  List.filled_by(count, i => (first + i) % 6 + 1).filter(id => @wall.has(id))
+}
+
+// A member who is late has seen only the version before the latest.
+fn Model.seen(self, number: Int, is_late: Bool) -> Int {
+  (@climbs.get(number - 1)?.history.size else 1) - if is_late { 1 } else { 0 }
+}
+
+// Returns who sends the step's request, and what it is.
+fn Model.request(self, step: Step) -> (Text, Text) {
+  match step {
+    :place(shape, x, y, turns) => {
+      ("sam", "place {shape.name} {x * cell_size} {y * cell_size} {turns * 90}")
+    }
+    :move(hold, x, y) => ("sam", "move {hold} {x * cell_size} {y * cell_size}")
+    :turn(hold, turns) => ("sam", "turn {hold} {turns * 90}")
+    :remove(hold) => ("sam", "remove {hold}")
+    :set(member, first, count) => {
+      (member.name, "set {commas(@pick(first, count))} t{@climbs.size + 1}")
+    }
+    :invite(member, number, editor) => (member.name, "invite {number} {editor.name}")
+    :uninvite(member, number, editor) => (member.name, "uninvite {number} {editor.name}")
+    :revise(member, number, is_late, first, count) => {
+      (member.name, "edit {number} {@seen(number, is_late)} {commas(@pick(first, count))}")
     }
     :accept(member, number, is_late, out, into) => {
-      climb = copy @climbs[number - 1]
-      fits = @changed(climb).has(out) and @wall.has(into) and not climb.holds.has(into)
-      is_allowed = member == climb.author and not is_late and fits
-      if is_allowed {
-        @climbs[number - 1].holds = climb.holds.map(id => if id == out { into } else { id })
-        @choose(number, [into])
+      described = @wall.get(into)?.words() else "jug 0 0 0"
+      (member.name, "accept {number} {@seen(number, is_late)} {out} {into} {described}")
+    }
+    :climbed(member, number, is_late) => (member.name, "climbed {number} {@seen(number, is_late)}")
+    :retire(member, number) => (member?.name else "sam", "retire {number}")
+  }
+}
+
+// Takes the step on the model, and returns the reply that it should get.
+fn Model.apply(edit self, step: Step) -> Text {
+  match step {
+    :place(shape, x, y, turns) => {
+      @holds_placed += 1
+      @wall[@holds_placed] = ModelHold {
+        shape,
+        x: x * cell_size,
+        y: y * cell_size,
+        angle: turns * 90,
       }
 
-      (x, y) = @wall.get(into) else (0, 0)
-      request = "accept {number} {climb.seen(is_late)} {out} {into} jug {x} {y} 0"
-      (is_allowed, send(member.name, request))
+      "ok {@holds_placed}"
+    }
+    :move(id, x, y) =>
+      @change_hold(id, ModelHold { ..@hold(id), x: x * cell_size, y: y * cell_size })
+    :turn(id, turns) => @change_hold(id, ModelHold { ..@hold(id), angle: turns * 90 })
+    :remove(id) => @change_hold(id, none)
+    :set(author, first, count) => {
+      holds = @pick(first, count)
+      refuse_if(holds.size < 2, "bad")
+      @climbs.push(ModelClimb { author })
+      _ = @choose(@climbs.size, holds, holds)
+      "ok {@climbs.size}"
+    }
+    :invite(member, number, editor) => {
+      refuse_if(member != @climb(number).author, "forbidden")
+      if editor != member { @climbs[number - 1].editor = editor }
+      "ok"
+    }
+    :uninvite(member, number, editor) => {
+      refuse_if(member != @climb(number).author, "forbidden")
+      if editor != member { @climbs[number - 1].editor = none }
+      "ok"
+    }
+    :revise(member, number, is_late, first, count) => {
+      holds = @pick(first, count)
+      refuse_if(holds.size < 2 or @seen(number, is_late) == 0, "bad")
+      climb = @climb(number)
+      refuse_if(member != climb.author and member != climb.editor, "forbidden")
+      refuse_if(member != climb.author and not @changed(climb).is_empty(), "needs_author")
+      refuse_if(is_late, "stale")
+      "ok {@choose(number, holds, holds)}"
+    }
+    :accept(member, number, is_late, out, into) => {
+      refuse_if(@seen(number, is_late) == 0, "bad")
+      _ = @hold(into)
+      climb = @climb(number)
+      refuse_if(member != climb.author, "forbidden")
+      refuse_if(is_late, "stale")
+      refuse_if(not @changed(climb).has(out), "unchanged")
+      refuse_if(climb.holds.has(into), "repeated")
+      "ok {@choose(number, climb.holds.map(id => if id == out { into } else { id }), [into])}"
     }
     :climbed(member, number, is_late) => {
-      climb = copy @climbs[number - 1]
-      version = climb.seen(is_late)
-      is_allowed = climb.history.get(version - 1) is some(layout) and has_both_ends(layout)
-      if is_allowed { @ascents.add((number, version, member)) }
-      (is_allowed, send(member.name, "climbed {number} {version}"))
+      version = @seen(number, is_late)
+      refuse_if(version == 0, "bad")
+      refuse_if(number > @climbs.size, "no_climb")
+      layout = @climbs[number - 1].history[version - 1]
+      refuse_if(layout.lines()[0].ends_with("gone") or layout.ends_with("gone"), "broken")
+      @ascents.add((number, version, member))
+      "ok"
+    }
+    :retire(member, number) => {
+      author = @climb(number).author
+      refuse_if(member is not none and member != author, "forbidden")
+      @climbs[number - 1].is_retired = true
+      "ok"
     }
   }
 }
 
-// A member who is late has seen only the version before the latest.
-fn ModelClimb.seen(self, is_late: Bool) -> Int {
-  @history.size - if is_late { 1 } else { 0 }
-}
-
-fn has_both_ends(layout: Str) -> Bool {
-  not layout.lines()[0].ends_with("gone") and not layout.ends_with("gone")
+fn Model.take_step(edit self, step: Step) {
+  (sender, request) = @request(step)
+  expected = @apply(step) catch refusal { "err {refusal.word}" }
+  expect send(sender, request) == expected
 }
 
 // Sets up the same wall and climbs on the server and in a model.
 fn open_gym() -> Model {
   var model = Model {}
-  for id in 1..=5 {
-    expect send("sam", "place jug 0 {id} 0") == "ok {id}"
-    model.wall[id] = (0, id)
-  }
-
+  for y in 1..=5 { model.take_step(:place(:jug, 0, y, 0)) }
   for i, author in Member.all {
-    holds: List<Int> = [1 + i, 3, 5]
     _ = join(author.name)
-    expect send(author.name, "set {commas(holds)} t") == "ok {i + 1}"
-    model.climbs.push(ModelClimb { author, holds })
-    model.choose(i + 1, holds)
+    model.take_step(:set(author, i + 1, 3))
   }
 
-  model.note_versions()
   model
 }
 
-fn update_list(edit list: Map<Text, Text>, pushed: Str) {
+// ## What readers see
+
+// A tablet, which has the latest line that it was pushed about each hold and climb.
+data Viewer { name: Text, span: Int, list: Map<Text, Text> = Map() }
+
+fn Viewer.watching(name: Str, span: Int) -> Viewer {
+  var viewer = Viewer { name, span }
+  _ = join(name)
+  viewer.read(send(name, "watch {span}").trim_prefix("ok\n"))
+  viewer
+}
+
+fn Viewer.read(edit self, pushed: Str) {
+  expect pushed == "" or pushed.ends_with("* synced")
   for line in pushed.lines() {
-    if line.words().list() is ["*", "climb", number, ..] { list[number] = line }
+    match line.words().list() {
+      ["*", kind, id, "gone"] => @list.swap_remove("{kind} {id}")
+      ["*", kind, id, ..] => @list["{kind} {id}"] = line.trim_prefix("* ")
+      else => expect line == "* synced"
+    }
   }
 }
 
-fn Model.expect_history(self, number: ClimbNumber) {
-  for i, layout in @climbs[number - 1].history {
-    expect send("sam", "show {number} {i + 1}").lines()[2..].join("\n") == layout
+fn Model.expect_list(self, edit viewer: Viewer) {
+  viewer.read(receive(viewer.name))
+  var expected = @wall.keys().map(id => @hold_line(id))
+  for i, climb in @climbs {
+    if not climb.is_retired { expected.push(@climb_line(i + 1, viewer.span)) }
   }
 
+  expect viewer.list.values().sorted() == expected.sorted()
+}
+
+fn Model.expect_history(self, number: Int) {
+  climb = @climbs[number - 1]
+  for i, layout in climb.history {
+    heading: Text = "version {number} {i + 1} author={climb.author.name} title=t{number}"
+    expect send("sam", "show {number} {i + 1}")
+      == listing([heading] + layout.lines().map(line => line + ""))
+  }
+
+  expect send("sam", "show {number} {climb.history.size + 1}") == "err no_version"
+
   ascents = send("sam", "ascents {number}").lines()[1..].map(line => line.cut_last(' ').0 + "")
-  expected = @ascents.filter_map(((climb, version, member)) => {
-    if climb == number { some("ascent {climb} {version} {member.name}") } else { none }
+  expected = @ascents.filter_map(((id, version, member)) => {
+    if id == number { some("ascent {id} {version} {member.name}") } else { none }
   })
 
   expect ascents.sorted() == expected.sorted()
@@ -199,18 +333,15 @@ fn Model.expect_history(self, number: ClimbNumber) {
 test "the server agrees with a plain model" (steps: List<Step>) with scenarios {
   set_time_limit(120s)
   with_server(() => {
-    var model = open_gym(), list = Map<Text, Text>()
-    _ = join("viewer")
-    update_list(edit list, send("viewer", "watch {viewer_span}"))
-
+    var model = open_gym()
+    var viewers = [Viewer.watching("short", cell_size), Viewer.watching("tall", 3 * cell_size)]
     for step in steps {
-      (is_allowed, reply) = model.take_step(step)
-      expect reply.starts_with(if is_allowed { "ok" } else { "err" })
-      model.note_versions()
-      update_list(edit list, receive("viewer"))
-      expect list.values() == [model.line(1), model.line(2)]
+      model.take_step(step)
+      for edit viewer in viewers { model.expect_list(edit viewer) }
     }
 
-    for number in 1..=2 { model.expect_history(number) }
+    var latecomer = Viewer.watching("late", 2 * cell_size)
+    model.expect_list(edit latecomer)
+    for number in 1..=model.climbs.size { model.expect_history(number) }
   })
 }
