@@ -25,6 +25,9 @@ type Step =
   | climbed(member: Member, climb: ClimbNumber, is_late: Bool)
   | retire(member: Member?, climb: ClimbNumber)  // With no member, the staff ask.
 
+// After each step, an author may take one of the substitutes that are suggested.
+data Round { step: Step, suggestion: (ClimbNumber, Cell)? }
+
 const cell_size = 25
 
 // ## The model
@@ -149,6 +152,64 @@ fn Model.change_hold(edit self, id: Int, now: ModelHold?) -> Text {
   _ = @hold(id)
   if now is some(hold) { @wall[id] = hold } else { @wall.swap_remove(id) }
   listing(@note_versions())
+}
+
+// ## Substitutes
+
+data Offer { out: Int, into: Int, needs: Int? }
+
+// Lower is better, and these are compared in order.
+fn Model.demerits(self, climb: ModelClimb, offer: Offer) -> List<Int> {
+  (was, hold) = (climb.chosen[offer.out], @wall[offer.into])
+  unchanged = needs(climb.holds.map(id => if id == offer.out { some(was) } else { @wall.get(id) }))
+  turn = (hold.angle - was.angle).floor_mod(360)
+  [
+    if offer.needs is some(now) and unchanged is some(before) { max(now - before, 0) } else { 0 },
+    if hold.shape == was.shape { 0 } else { 1 },
+    (hold.x - was.x).pow(2) + (hold.y - was.y).pow(2),
+    if turn > 180 { 360 - turn } else { turn },
+    offer.into,
+  ]
+}
+
+// It leaves out the limit of the 20 nearest holds, which substitutes.tests has.
+fn Model.offers(self, climb: ModelClimb) -> List<Offer> {
+  @changed(climb).flat_map(out => {
+    var offers = List<Offer>()
+    for into, hold in @wall {
+      if climb.holds.has(into) or distance(hold, climb.chosen[out]) > 75.0 { continue }
+      holds = climb.holds.map(id => if id == out { into } else { id })
+      offers.push(Offer { out, into, needs: needs(@look_up(holds)) })
+    }
+
+    offers.sort_by(offer => @demerits(climb, offer))
+    offers.truncate(3)
+    offers
+  })
+}
+
+fn Model.suggestions(self, number: Int) -> Text {
+  climb = @climb(number)
+  listing(@offers(climb).map(offer => {
+    "substitute {number} {climb.history.size} {offer.out} {offer.into} "
+      + "{@wall[offer.into].words()} needs={or_dash(offer.needs)}"
+  }))
+}
+
+// The author copies one of the server's suggestions into an `accept`, if it has any. The climb then
+// has to need the span that the suggestion showed.
+fn Model.take_suggestion(edit self, number: Int, choice: Size) {
+  climb = @climb(number) catch _ { return }
+  offers = @offers(climb)
+  if offers.is_empty() { return }
+  offer = offers[choice % offers.size]
+  printed = send("sam", "suggest {number}").lines()[1 + choice % offers.size] + ""
+  (arguments, shown) = printed.trim_prefix("substitute ").cut_last(' ')
+
+  holds = climb.holds.map(id => if id == offer.out { offer.into } else { id })
+  version = @choose(number, holds, [offer.into])
+  expect send(climb.author.name, "accept {arguments}") == "ok {version}"
+  expect send("sam", "list 0 {number - 1}").lines()[1].words().get(4) == shown
 }
 
 // ## Steps
@@ -312,6 +373,13 @@ fn Model.expect_list(self, edit viewer: Viewer) {
   expect viewer.list.values().sorted() == expected.sorted()
 }
 
+fn Model.expect_suggestions(self) {
+  for number in 1..=@climbs.size {
+    expected = @suggestions(number) catch refusal { "err {refusal.word}" }
+    expect send("sam", "suggest {number}") == expected
+  }
+}
+
 fn Model.expect_history(self, number: Int) {
   climb = @climbs[number - 1]
   for i, layout in climb.history {
@@ -330,13 +398,15 @@ fn Model.expect_history(self, number: Int) {
   expect ascents.sorted() == expected.sorted()
 }
 
-test "the server agrees with a plain model" (steps: List<Step>) with scenarios {
+test "the server agrees with a plain model" (rounds: List<Round>) with scenarios {
   set_time_limit(120s)
   with_server(() => {
     var model = open_gym()
     var viewers = [Viewer.watching("short", cell_size), Viewer.watching("tall", 3 * cell_size)]
-    for step in steps {
-      model.take_step(step)
+    for round in rounds {
+      model.take_step(round.step)
+      model.expect_suggestions()
+      if round.suggestion is some((number, choice)) { model.take_suggestion(number, choice) }
       for edit viewer in viewers { model.expect_list(edit viewer) }
     }
 
