@@ -2,7 +2,7 @@
 import server/store
 import ./people { Name }
 import ./rejection { Rejection }
-import ./route { Route, Slots }
+import ./route { Route, Slots, is_replaced }
 import ./wall { HoldId, Slot }
 
 const max_editors = 20
@@ -40,8 +40,16 @@ pub fn Climb.changed_holds(self) -> List<Slot> {
   @chosen.filter(slot => not @route.slots.has(slot))
 }
 
+// This is the next version of `was`, in which that one hold is different, and nothing else is.
+pub spec fn Climb.follows(self, was: Climb, changed: Slot) -> Bool {
+  @version == was.version + 1
+    and is_replaced(was.route.slots, changed.id, changed, @route.slots)
+    and (@title, @author, @editors, @chosen) == (was.title, was.author, was.editors, was.chosen)
+}
+
 // Rechecks the climb after the staff have changed one of its holds.
 pub fn Climb.follow(edit self, changed: Slot) {
+  claim @follows(old self, changed)
   claim @route.ids() == (old @route).ids()
   claim every slot in @route.slots {
     slot == changed or (slot.id != changed.id and (old @route).slots.has(slot))

@@ -36,10 +36,27 @@ pub fn choose(take slots: List<Slot>) -> Route {
 
 pub fn Route.ids(self) -> List<HoldId> { @slots.map(slot => slot.id) }
 
-pub fn Route.has(self, id: HoldId) -> Bool { @slots.any(slot => slot.id == id) }
+pub spec fn Route.includes(self, id: HoldId) -> Bool {
+  any slot in @slots { slot.id == id }
+}
+
+pub fn Route.has(self, id: HoldId) -> Bool {
+  claim result == @includes(id)
+
+  @slots.any(slot => slot.id == id)
+}
+
+// `now` is `was` with `replacement` in the place of the hold `id`, and the rest as they were.
+pub spec fn is_replaced(was: [Slot], id: HoldId, replacement: Slot, now: [Slot]) -> Bool {
+  now.size == was.size and every i in 0..was.size {
+    now[i] == if was[i].id == id { replacement } else { was[i] }
+  }
+}
 
 // Returns the route as it would be with one of its slots replaced.
 pub fn Route.replacing(self, id: HoldId, replacement: Slot) -> Route {
+  claim is_replaced(@slots, id, replacement, result.slots)
+
   Route(@slots.map(slot => if slot.id == id { replacement } else { slot }))
 }
 

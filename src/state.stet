@@ -204,6 +204,25 @@ pub fn State.hold(self, id: HoldId) -> Hold { @holds.get(id) else fail Rejection
 pub fn State.change_hold(edit self, id: HoldId, now: Hold?) -> List<ClimbId> {
   claim if succeeds and (old self).mirrors_wall() { @mirrors_wall() }
   claim @has_versions_of(old self)
+  claim succeeds == ((old @holds).row(id) is not none)
+  claim if succeeds { @holds.row(id) == now }
+  claim every other: HoldId { other == id or @holds.row(other) == (old @holds).row(other) }
+
+  // **Affected climbs.** If the hold really changed, each climb that uses it is listed once, and
+  // has a new version. The other climbs are left alone.
+  spec is_real = now != (old @holds).row(id)
+  claim if succeeds {
+    result.all_distinct(each => each) and every each: ClimbId {
+      spec was = (old @climbs).row(each)
+      if is_real and was is some(climb) and climb.route.includes(id) {
+        result.has(each)
+          and @climbs.row(each) is some(later)
+          and later.follows(climb, Slot { id, hold: now })
+      } else {
+        not result.has(each) and @climbs.row(each) == was
+      }
+    }
+  }
 
   if now == @hold(id) { return [] }
   if now is some(hold) { @holds.put(id, hold) } else { @holds.remove(id) }
@@ -219,6 +238,17 @@ pub fn State.change_hold(edit self, id: HoldId, now: Hold?) -> List<ClimbId> {
             @is_current(slot) or (slot.id == id and climb_ids[done..].has(other))
           }
         }
+      }
+    }
+
+    invariant affected.all_distinct(each => each) and every each: ClimbId {
+      spec was = (old @climbs).row(each)
+      if climb_ids[..done].has(each) and was is some(earlier) and earlier.route.includes(id) {
+        affected.has(each)
+          and @climbs.row(each) is some(later)
+          and later.follows(earlier, Slot { id, hold: now })
+      } else {
+        not affected.has(each) and @climbs.row(each) == was
       }
     }
 
