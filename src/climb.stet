@@ -28,10 +28,15 @@ pub type Climb {
   // The same holds, as they were when a member last chose them.
   pub readonly chosen: Slots,
 }
+  claim @chosen.size == @route.slots.size
+  claim every i in 0..@chosen.size { @chosen[i].id == @route.slots[i].id }
+  claim every slot in @chosen { slot.hold is not none }
 
 pub Climb is store.Row
 
 pub fn Climb.new(title: Title, author: Name, take route: Route) -> Climb {
+  proved require route.is_whole()
+
   Climb { title, author, chosen: route.slots, route }
 }
 
@@ -76,6 +81,8 @@ pub fn Climb.uninvite(edit self, member: Name, editor: Name) {
 // Gives the climb the holds that a member chose while looking at version `seen`. That accepts each
 // of them as it now is, so an editor may not do it while the author has a changed hold to look at.
 pub fn Climb.revise(edit self, member: Name, seen: Version, take route: Route) {
+  proved require route.is_whole()
+
   // **Edits.** An edit goes through exactly when it's made to the latest version, by the author or
   // by an editor of a climb whose holds are all as they were chosen.
   spec is_untouched = old @chosen == old @route.slots
@@ -101,6 +108,7 @@ pub fn Climb.revise(edit self, member: Name, seen: Version, take route: Route) {
 
 // Puts `substitute` in the place of one changed hold. Any others still wait for the author.
 pub fn Climb.accept(edit self, member: Name, seen: Version, replaced: HoldId, substitute: Slot) {
+  proved require substitute.hold is not none
   claim if succeeds {
     member == old @author and seen == old @version and @version > seen
   }

@@ -26,6 +26,21 @@ pub spec fn has_no_chain(slots: [Slot], span: Int) -> Bool {
   every chain: List<Size> { not is_chain(slots, chain, span) }
 }
 
+// `needed` is the shortest span that has a chain, or none if no span has one.
+pub spec fn needs(slots: [Slot], needed: Span?) -> Bool {
+  every span: Span {
+    has_no_chain(slots, span) == not (needed is some(shortest) and shortest <= span)
+  }
+}
+
+// With the longest span, the start is one move from the finish.
+pub proof fn ends_make_a_chain(slots: [Slot]) {
+  require 2 <= slots.size <= 1 << 48
+  claim if slots[0].hold is not none and slots[slots.size - 1].hold is not none {
+    is_chain(slots, [0, slots.size - 1], max_span)
+  }
+}
+
 // ## Searching
 
 fn is_within(from: Slot, to: Slot, span: Span) -> Bool {

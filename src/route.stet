@@ -27,6 +27,10 @@ pub fn Route.new(take slots: Slots) -> Route {
   Route { slots, crux }
 }
 
+pub spec fn Route.is_whole(self) -> Bool {
+  every slot in @slots { slot.hold is not none }
+}
+
 // Makes a route of holds that someone chose. Each has to be on the wall, and listed once.
 pub fn choose(take slots: List<Slot>) -> Route {
   if slots.any(slot => slot.hold is none) { fail Rejection.no_hold }
@@ -61,7 +65,11 @@ pub fn Route.replacing(self, id: HoldId, replacement: Slot) -> Route {
 }
 
 // The shortest span that the route can be climbed with, or none if its start or finish is gone.
-pub fn Route.span_needed(self) -> Span? { @crux?.span }
+pub fn Route.span_needed(self) -> Span? {
+  claim reach.needs(@slots, result)
+
+  @crux?.span
+}
 
 pub type Status = reachable | too_far | broken
 
@@ -69,11 +77,23 @@ pub fn Route.status(self, span: Span) -> Status {
   // **Reach.** A climb is reachable exactly when a chain of its holds is within the viewer's span.
   claim (result is :reachable) == any chain: List<Size> { is_chain(@slots, chain, span) }
 
+  // It's broken exactly when its start or its finish is gone.
+  claim (result is :broken) == (@slots[0].hold is none or @slots[@slots.size - 1].hold is none)
+
+  proof reach.ends_make_a_chain(@slots)
   crux = @crux else return :broken
   if crux.span <= span { :reachable } else { :too_far }
 }
 
 // Returns the holds of a chain with the fewest moves.
 pub fn Route.chain(self, span: Span) -> List<HoldId>? {
+  claim if result is some(holds) {
+    any chain: List<Size> {
+      is_chain(@slots, chain, span) and holds == chain.map(at => @slots[at].id)
+    }
+  } else {
+    reach.has_no_chain(@slots, span)
+  }
+
   reach.find_chain(@slots, span).map(chain => chain.map(at => @slots[at].id))
 }

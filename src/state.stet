@@ -266,6 +266,15 @@ pub fn State.change_hold(edit self, id: HoldId, now: Hold?) -> List<ClimbId> {
 
 pub fn State.climb(self, id: ClimbId) -> Climb { @climbs.get(id) else fail Rejection.no_climb }
 
+// **Changed holds.** Those that a climb lists are exactly the ones that aren't on the wall as they
+// were when they were chosen.
+pub proof fn changed_holds_differ_from_wall(state: State, id: ClimbId) {
+  require state.mirrors_wall()
+  claim if state.climbs.row(id) is some(climb) {
+    climb.changed_holds() == climb.chosen.filter(slot => slot.hold != state.holds.row(slot.id))
+  }
+}
+
 pub fn State.route_of(self, holds: [HoldId]) -> Route {
   route.choose(holds.map(id => Slot { id, hold: @holds.get(id) }))
 }
