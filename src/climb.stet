@@ -106,17 +106,28 @@ pub fn Climb.revise(edit self, member: Name, seen: Version, take route: Route) {
 
 // ## Substitutes
 
-// Puts `substitute` in the place of one changed hold. Any others still wait for the author.
+// The hold `replaced` is one of the climb's, and isn't as it was chosen. `substitute` isn't one.
+pub spec fn Climb.has_room_for(self, substitute: HoldId, replaced: HoldId) -> Bool {
+  not @route.includes(substitute)
+    and any slot in @chosen { slot.id == replaced and not @route.slots.has(slot) }
+}
+
+// This is the next version of `was`, with `substitute` chosen in the place of one hold. Any other
+// changed holds still wait for the author.
+pub spec fn Climb.has_accepted(self, was: Climb, replaced: HoldId, substitute: Slot) -> Bool {
+  @version == was.version + 1
+    and is_replaced(was.route.slots, replaced, substitute, @route.slots)
+    and is_replaced(was.chosen, replaced, substitute, @chosen)
+    and (@title, @author, @editors) == (was.title, was.author, was.editors)
+}
+
 pub fn Climb.accept(edit self, member: Name, seen: Version, replaced: HoldId, substitute: Slot) {
   proved require substitute.hold is not none
-  claim if succeeds {
-    member == old @author and seen == old @version and @version > seen
-  }
-
-  claim if succeeds {
-    @route.slots
-      == (old @route).slots.map(slot => if slot.id == replaced { substitute } else { slot })
-  }
+  claim succeeds
+    == (member == old @author
+      and seen == old @version
+      and (old self).has_room_for(substitute.id, replaced))
+  claim if succeeds { @has_accepted(old self, replaced, substitute) }
 
   if member != @author { fail Rejection.forbidden }
   if seen != @version { fail Rejection.stale }

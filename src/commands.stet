@@ -1,13 +1,51 @@
 // The commands that write. Each returns its reply. It edits a draft of the State, which is
 // discarded if the command is rejected.
+import ./climb { ClimbId, Version }
 import ./lines
-import ./people { Caller }
+import ./people { Actor, Caller }
 import ./protocol { Command, MemberCommand, StaffCommand }
 import ./rejection { Rejection }
 import ./state { State }
 import ./wall { Hold, HoldId, Slot }
 
 pub fn run(edit state: State, caller: Caller, command: Command, now: Moment) -> Text {
+  // The store's rules go by `actor`, so it has to be the caller, whose token has to be good.
+  claim if succeeds {
+    (old state).admits(caller) and match caller {
+      :staff => state.actor == Actor.staff
+      :member(name, _) => state.actor == Actor.member(name)
+    }
+  }
+
+  // **Substitutes.** One goes in exactly when the author asks for it, for a changed hold of the
+  // latest version, and it's on the wall just as they describe it.
+  claim if command is :member(:accept(id, seen, replaced, substitute, as_seen)) {
+    succeeds
+      == ((old state).admits(caller)
+        and (old state).climbs.row(id) is some(climb)
+        and caller is :member(name, _)
+        and name == climb.author
+        and seen == climb.version
+        and climb.has_room_for(substitute, replaced)
+        and (old state).holds.row(substitute) == as_seen)
+  }
+
+  claim if succeeds and command is :member(:accept(id, _, replaced, substitute, as_seen)) {
+    (old state).climbs.row(id) is some(was)
+      and state.climbs.row(id) is some(climb)
+      and climb.has_accepted(was, replaced, Slot { id: substitute, hold: as_seen })
+  }
+
+  // Nothing else slips one in, even for the author. A climb's holds are only ever swapped by an
+  // `edit` or an `accept` that names the climb and its latest version.
+  claim if succeeds {
+    every id: ClimbId {
+      if (old state).climbs.row(id) is some(was) and state.climbs.row(id) is some(climb) {
+        climb.chosen == was.chosen or chooses_holds(command, id, was.version)
+      }
+    }
+  }
+
   state.act_for(caller)
   match command {
     :staff(for_staff) => run_for_staff(edit state, for_staff)
@@ -17,6 +55,11 @@ pub fn run(edit state: State, caller: Caller, command: Command, now: Moment) -> 
       "ok"
     }
   }
+}
+
+spec fn chooses_holds(command: Command, id: ClimbId, version: Version) -> Bool {
+  command is :member(:revise(named, seen, _) | :accept(named, seen, _, _, _))
+    and (named, seen) == (id, version)
 }
 
 fn run_for_staff(edit state: State, command: StaffCommand) -> Text {

@@ -179,11 +179,17 @@ pub fn State.act_for(edit self, caller: Caller) {
 
 // If the member is already enrolled, their old token stops working.
 pub fn State.enroll(edit self, name: Name, token: TokenHash) {
+  claim if succeeds {
+    every tried: TokenHash { @admits(:member(name, tried)) == (tried == token) }
+  }
+
   if @tokens.size() >= max_members and not @is_member(name) { fail Rejection.full }
   @tokens.put(name, token)
 }
 
 pub fn State.revoke(edit self, name: Name) {
+  claim every tried: TokenHash { not @admits(:member(name, tried)) }
+
   if not @is_member(name) { fail Rejection.no_member }
   @tokens.remove(name)
 }
