@@ -46,6 +46,20 @@ pub fn run(edit state: State, caller: Caller, command: Command, now: Moment) -> 
     }
   }
 
+  // An edit gives the climb just the holds that it lists.
+  claim if succeeds and command is :member(:revise(id, seen, holds)) {
+    (old state).climbs.row(id)?.version == seen
+      and state.climbs.row(id) is some(climb)
+      and climb.route.ids() == holds
+  }
+
+  // **Ascents.** One is filed under the version that the member names, if that has a start and a
+  // finish.
+  claim if command is :member(:climbed(id, version)) and caller is :member(name, _) {
+    succeeds == ((old state).admits(caller) and (old state).could_climb(id, version))
+      and if succeeds { state.ascents.row((id, version, name)) is not none }
+  }
+
   state.act_for(caller)
   match command {
     :staff(for_staff) => run_for_staff(edit state, for_staff)

@@ -33,6 +33,11 @@ pub spec fn Route.is_whole(self) -> Bool {
 
 // Makes a route of holds that someone chose. Each has to be on the wall, and listed once.
 pub fn choose(take slots: List<Slot>) -> Route {
+  spec is_on_wall = every slot in old slots { slot.hold is not none }
+  claim succeeds
+    == (is_on_wall and (old slots).all_distinct(slot => slot.id) and 2 <= old slots.size <= 100)
+  claim if succeeds { result.slots == old slots }
+
   if slots.any(slot => slot.hold is none) { fail Rejection.no_hold }
   if Set.of(slots.map(slot => slot.id)).size != slots.size { fail Rejection.repeated }
   Route(Slots.of(slots) else fail Rejection.bad)
@@ -64,10 +69,17 @@ pub fn Route.replacing(self, id: HoldId, replacement: Slot) -> Route {
   Route(@slots.map(slot => if slot.id == id { replacement } else { slot }))
 }
 
+// The start or the finish is gone.
+pub spec fn is_broken(slots: [Slot]) -> Bool {
+  slots.first()?.hold is none or slots.last()?.hold is none
+}
+
 // The shortest span that the route can be climbed with, or none if its start or finish is gone.
 pub fn Route.span_needed(self) -> Span? {
   claim reach.needs(@slots, result)
+  claim (result is none) == is_broken(@slots)
 
+  proof reach.ends_make_a_chain(@slots)
   @crux?.span
 }
 
@@ -77,8 +89,7 @@ pub fn Route.status(self, span: Span) -> Status {
   // **Reach.** A climb is reachable exactly when a chain of its holds is within the viewer's span.
   claim (result is :reachable) == any chain: List<Size> { is_chain(@slots, chain, span) }
 
-  // It's broken exactly when its start or its finish is gone.
-  claim (result is :broken) == (@slots[0].hold is none or @slots[@slots.size - 1].hold is none)
+  claim (result is :broken) == is_broken(@slots)
 
   proof reach.ends_make_a_chain(@slots)
   crux = @crux else return :broken

@@ -338,6 +338,12 @@ pub fn State.snapshot(self, id: ClimbId, version: Version) -> Snapshot {
   @versions.get((id, version)) else fail Rejection.no_version
 }
 
+pub spec fn State.could_climb(self, id: ClimbId, version: Version) -> Bool {
+  @versions.row((id, 1)) is not none
+    and @versions.row((id, version)) is some(saved)
+    and not route.is_broken(saved.slots)
+}
+
 // The version needn't be the latest, since a hold may have moved while the climber came down.
 // Recording it a second time changes nothing.
 pub fn State.record_ascent(edit self, id: ClimbId, version: Version, climber: Name, now: Moment) {
