@@ -22,6 +22,10 @@ pub ClimbIndexes is store.Indexes<ClimbId, Climb> {
 // One version of a climb, as it was on the wall.
 pub data Snapshot { title: Title, author: Name, slots: Slots }
 
+fn Snapshot.depicts(self, climb: Climb) -> Bool {
+  @title == climb.title and @author == climb.author and @slots == climb.route.slots
+}
+
 // An ascent is filed under the version that was climbed, and who climbed it.
 pub type AscentKey = (ClimbId, Version, Name)
 pub data Ascent { recorded: Moment }
@@ -85,10 +89,25 @@ pub State is saved_state.Stored {
 
     versions_are_true = after.climbs.all_changes(before.climbs, (id, _, now) => {
       climb = now else return true
-      after.versions.get((id, climb.version))?.slots == climb.route.slots
+      after.versions.get((id, climb.version)) is some(saved) and saved.depicts(climb)
     })
 
-    tx.guard_rule("a climb's holds are those saved under its version", versions_are_true)
+    tx.guard_rule("a climb is as it was saved under its version", versions_are_true)
+
+    climbs_go_forward = after.climbs.all_changes(before.climbs, (id, was, now) => {
+      match (was, now) {
+        (some(earlier), some(later)) =>
+          later.title == earlier.title and later.version >= earlier.version
+        (none, some(added)) => Int(id) > before.climbs_set and added.version == 1
+        (_, none) => true
+      }
+    })
+
+    kept_order = tx.keeps_rule(
+      "a climb keeps its title, and never goes back",
+      climbs_go_forward and after.climbs_set >= before.climbs_set,
+    )
+    proved require kept_order
 
     // **Consent.** A climb's holds change only with its author's consent. Staff may retire it.
     authors_consent = after.climbs.all_changes(before.climbs, (_, was, now) => {
@@ -107,6 +126,9 @@ pub State is saved_state.Stored {
     if not tx.skips_proof {
       // **Rechecking.** No change leaves a climb that's out of step with the wall.
       proved require if before.mirrors_wall() { after.mirrors_wall() }
+
+      // **Versions.** No change leaves a climb that differs from what's saved under its version.
+      proved require if before.has_true_history() { after.has_true_history() and versions_are_true }
     }
   }
 }
@@ -155,7 +177,25 @@ spec fn State.is_current(self, slot: Slot) -> Bool {
   slot.hold == @holds.row(slot.id) and Int(slot.id) <= @holds_placed
 }
 
-pub proof fn new_state_mirrors_wall() { claim State {}.mirrors_wall() }
+// Every climb is as it was saved under its version. No later version is saved yet, and nor is one
+// of a climb that's still to be set, so a new version always finds its place free.
+spec fn State.has_true_history(self) -> Bool {
+  (every id: ClimbId {
+    if @climbs.row(id) is some(climb) {
+      @versions.row((id, climb.version)) is some(saved) and saved.depicts(climb)
+    }
+  })
+    and every key: (ClimbId, Version) {
+      if @versions.row(key) is not none {
+        Int(key.0) <= @climbs_set
+          and if @climbs.row(key.0) is some(climb) { key.1 <= climb.version }
+      }
+    }
+}
+
+pub proof fn new_state_is_valid() {
+  claim State {}.mirrors_wall() and State {}.has_true_history()
+}
 
 // ## People
 
@@ -209,6 +249,7 @@ pub fn State.hold(self, id: HoldId) -> Hold { @holds.get(id) else fail Rejection
 // Moves or turns a hold, or removes it if `now` is none. Returns the climbs that were affected.
 pub fn State.change_hold(edit self, id: HoldId, now: Hold?) -> List<ClimbId> {
   claim if succeeds and (old self).mirrors_wall() { @mirrors_wall() }
+  claim if succeeds and (old self).has_true_history() { @has_true_history() }
   claim @has_versions_of(old self)
   claim succeeds == ((old @holds).row(id) is not none)
   claim if succeeds { @holds.row(id) == now }
@@ -237,6 +278,7 @@ pub fn State.change_hold(edit self, id: HoldId, now: Hold?) -> List<ClimbId> {
   climb_ids = @climbs.all().keys()
   for done, climb_id in climb_ids {
     invariant @has_versions_of(old self)
+    invariant if (old self).has_true_history() { @has_true_history() }
     invariant if (old self).mirrors_wall() {
       every other: ClimbId {
         if @climbs.row(other) is some(each) {

@@ -76,6 +76,34 @@ test "a climb can't get other holds under a version that's been saved" {
   })
 }
 
+test "a climb can't go back to an earlier version, even one that's saved as it was" {
+  var state = gym()
+  first = state.climb(ladder)
+  substitute(edit state)
+  expect not is_allowed(state, :member("ann"), draft => draft.climbs.put(ladder, first))
+}
+
+test "a climb can't get another title, even with a new version" {
+  for title in ["Ladder", "Stairs"] {
+    expect is_allowed(gym(), :member("ann"), state => {
+      var climb = Climb(title, "ann", state.route_of(holds([1, 2, 3])))
+      climb.revise("ann", 1, state.route_of(holds([1, 3])))
+      state.save_climb(ladder, climb)
+    }) == (title == "Ladder")
+  }
+}
+
+test "a retired climb can't be brought back, and its id can't be made free again" {
+  var state = gym()
+  retired = state.climb(ladder)
+  state.climbs.remove(ladder)
+  expect not is_allowed(state, :member("ann"), draft => draft.climbs.put(ladder, retired))
+  expect not is_allowed(state, :member("ann"), draft => { draft.climbs_set = 0 })
+  expect is_allowed(state, :member("ann"), draft => {
+    _ = draft.set_climb("ann", "Ladder", holds([1, 2, 3]))
+  })
+}
+
 // ## Quotas
 
 test "an author has room for 500 climbs, and retiring one makes more" {
