@@ -2,8 +2,9 @@
 // discarded if the command is rejected.
 import ./climb { ClimbId, Version }
 import ./lines
-import ./people { Actor, Caller }
+import ./people { Actor, Caller, TokenHash }
 import ./protocol { Command, MemberCommand, StaffCommand }
+import ./queries
 import ./rejection { Rejection }
 import ./state { State }
 import ./wall { Hold, HoldId, Slot }
@@ -130,4 +131,26 @@ fn run_for_member(edit state: State, command: MemberCommand, now: Moment) -> Tex
       "ok"
     }
   }
+}
+
+// **Suggestions.** The author can accept any of them as it's given, and the climb then needs the
+// span that it showed. This is only here to be proved, and nothing calls it.
+pub fn suggestion_is_kept(
+  edit state: State,
+  id: ClimbId,
+  at: Size,
+  token: TokenHash,
+  now: Moment,
+) -> Bool fails nothing {
+  claim result
+
+  climb = state.climbs.get(id) else return true
+  author = Caller.member(climb.author, token)
+  if not state.admits(author) { return true }
+  offered = queries.suggestions(state, climb)
+  taken = offered.get(at) else return true
+
+  accept = MemberCommand.accept(id, climb.version, taken.replaced, taken.id, taken.hold)
+  _ = run(edit state, author, :member(accept), now) catch _ { return false }
+  state.climbs.get(id) is some(mended) and mended.route.span_needed() == taken.span_needed
 }

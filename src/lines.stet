@@ -40,8 +40,8 @@ pub fn affected(id: ClimbId, rechecked: Climb) -> Text {
 }
 
 // The words between the first and the last are the arguments of `accept`.
-pub fn substitute(id: ClimbId, version: Version, replaced: HoldId, suggestion: Suggestion) -> Text {
-  arguments = "{id} {version} {replaced} {suggestion.id} {describe(suggestion.hold)}"
+pub fn substitute(id: ClimbId, version: Version, suggestion: Suggestion) -> Text {
+  arguments = "{id} {version} {suggestion.replaced} {suggestion.id} {describe(suggestion.hold)}"
   "substitute {arguments} needs={span_or_dash(suggestion.span_needed)}"
 }
 

@@ -1,9 +1,10 @@
 // The commands that only read. Each returns its reply.
+import ./climb { Climb }
 import ./lines
 import ./protocol { Query }
 import ./rejection { Rejection }
 import ./state { AscentKey, State }
-import ./substitutes
+import ./substitutes { Suggestion }
 
 const page_size = 200
 
@@ -20,11 +21,9 @@ pub fn run(state: State, query: Query) -> Text {
     }
     :suggest(id) => {
       climb = state.climb(id)
-      wall = state.holds.all().to_list()
-      lines.listing(climb.changed_holds().flat_map(chosen => {
-        suggestions = substitutes.suggest(climb.route, chosen, wall)
-        suggestions.map(each => lines.substitute(id, climb.version, chosen.id, each))
-      }))
+      lines.listing(
+        suggestions(state, climb).map(each => lines.substitute(id, climb.version, each))
+      )
     }
     :show(id, version) => lines.listing(lines.snapshot(id, version, state.snapshot(id, version)))
     :ascents(id, after) => {
@@ -34,4 +33,15 @@ pub fn run(state: State, query: Query) -> Text {
       lines.listing(page.map(row => lines.ascent(row.key(), row.value())))
     }
   }
+}
+
+pub fn suggestions(state: State, climb: Climb) -> List<Suggestion> {
+  claim every each in result {
+    climb.has_room_for(each.id, each.replaced)
+      and state.holds.row(each.id) == each.hold
+      and each.shows_span_for(climb.route)
+  }
+
+  wall = state.holds.all().to_list()
+  climb.changed_holds().flat_map(chosen => substitutes.suggest(climb.route, chosen, wall))
 }

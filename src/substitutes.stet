@@ -1,19 +1,41 @@
 // Suggests holds to take the place of one that was moved, turned or removed. Nothing here changes a
 // climb.
-import ./route { Route }
+import ./reach
+import ./route { Route, is_replaced }
 import ./wall { Angle, Hold, HoldId, Slot, Span, max_span }
 
 const search_radius = 75
 const max_candidates = 20
 const max_suggestions = 3
 
-// `span_needed` is what the climb would need after this one substitution.
-pub data Suggestion { id: HoldId, hold: Hold, span_needed: Span? }
+// `span_needed` is what the climb would need with this hold in the place of `replaced`.
+pub data Suggestion { replaced: HoldId, id: HoldId, hold: Hold, span_needed: Span? }
+
+// The hold isn't in the route yet, and is within 75 cm of where the changed one was.
+spec fn is_candidate(route: Route, chosen: Slot, id: HoldId, hold: Hold) -> Bool {
+  not route.includes(id) and reach.is_move(chosen, Slot { id, hold }, 75)
+}
+
+pub spec fn Suggestion.shows_span_for(self, route: Route) -> Bool {
+  every later: Route {
+    if is_replaced(route.slots, @replaced, Slot { id: @id, hold: @hold }, later.slots) {
+      reach.needs(later.slots, @span_needed)
+    }
+  }
+}
 
 // `chosen` is the hold as it was before it changed. The best substitutes come first. Those leave
 // the climb needing no more span than it would with the hold put back, and then are the most like
 // it, by kind, place and angle in that order.
 pub fn suggest(route: Route, chosen: Slot, wall: [(HoldId, Hold)]) -> List<Suggestion> {
+  claim result.size == min(wall.count(((id, hold)) => is_candidate(route, chosen, id, hold)), 3)
+  claim every each in result {
+    each.replaced == chosen.id
+      and wall.has((each.id, each.hold))
+      and is_candidate(route, chosen, each.id, each.hold)
+      and each.shows_span_for(route)
+  }
+
   was = chosen.hold else panic("a hold is on the wall when it's chosen")
 
   var nearby = wall.filter(((id, hold)) => {
@@ -24,7 +46,7 @@ pub fn suggest(route: Route, chosen: Slot, wall: [(HoldId, Hold)]) -> List<Sugge
 
   var suggestions = nearby.first_items(max_candidates).map(((id, hold)) => {
     span_needed = route.replacing(chosen.id, Slot { id, hold }).span_needed()
-    Suggestion { id, hold, span_needed }
+    Suggestion { replaced: chosen.id, id, hold, span_needed }
   })
 
   // A climb whose start or finish is gone as well is equally out of reach with any substitute.
