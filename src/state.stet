@@ -2,7 +2,7 @@
 import server/saved_state
 import server/store
 import ./climb { Climb, ClimbId, Title, Version }
-import ./news { News }
+import ./news { News, Subject }
 import ./people { Actor, Caller, Name, TokenHash }
 import ./rejection { Rejection }
 import ./route { Route, Slots }
@@ -58,8 +58,9 @@ pub const database = saved_state.Database<State>.new()
 pub State is saved_state.Stored {
   // Announcing the changes here means that no command can forget to.
   fn add_to_change(before: State, edit after: State, edit _tx: saved_state.Tx) {
-    for id in changed_keys(before.holds, after.holds) { after.news.announce(:hold(id)) }
-    for id in changed_keys(before.climbs, after.climbs) { after.news.announce(:climb(id)) }
+    holds = changed_keys(before.holds, after.holds).map(id => Subject.hold(id))
+    climbs = changed_keys(before.climbs, after.climbs).map(id => Subject.climb(id))
+    after.news.announce_all(holds + climbs)
   }
 
   // This runs after every change, and nothing is saved if a rule is broken.
@@ -123,12 +124,20 @@ pub State is saved_state.Stored {
       tx.keeps_rule("a climb is changed only with its author's consent", authors_consent)
     proved require kept_consent
 
+    // A proof can't see that `changed_keys` misses none, so that's checked here.
+    is_announced = announces_changes(before, after)
+    tx.guard_rule("each hold or climb that changes is announced", is_announced)
+
     if not tx.skips_proof {
       // **Rechecking.** No change leaves a climb that's out of step with the wall.
       proved require if before.mirrors_wall() { after.mirrors_wall() }
 
       // **Versions.** No change leaves a climb that differs from what's saved under its version.
       proved require if before.has_true_history() { after.has_true_history() and versions_are_true }
+
+      // **News.** These are all that a viewer's live list relies on.
+      proved require if is_announced { after.follows(before) }
+      proved require if is_announced and before.has_full_news() { after.has_full_news() }
     }
   }
 }
@@ -144,6 +153,22 @@ fn changed_keys<K: store.SavedKey, V: Copy + Owned + Equal, By: store.Indexes<K,
   })
 
   keys
+}
+
+fn announces_changes(before: State, after: State) -> Bool {
+  claim if result
+      and after.holds.has_same_origin(before.holds)
+      and after.climbs.has_same_origin(before.climbs)
+      and after.news.follows(before.news) {
+    after.follows(before)
+  }
+
+  since = before.news.latest
+  after.holds.all_changes(before.holds, (id, _, _) => after.news.stamp_of(:hold(id)) > since)
+    and after.climbs.all_changes(
+      before.climbs,
+      (id, _, _) => after.news.stamp_of(:climb(id)) > since,
+    )
 }
 
 // An invitation is consent to ordinary edits. It doesn't cover replacing, dropping or accepting a
@@ -193,8 +218,32 @@ spec fn State.has_true_history(self) -> Bool {
     }
 }
 
+// Every hold and climb is in the news.
+pub spec fn State.has_full_news(self) -> Bool {
+  @news.is_valid()
+    and (every id: HoldId { @holds.row(id) is none or @news.stamp_of(:hold(id)) > 0 })
+    and every id: ClimbId { @climbs.row(id) is none or @news.stamp_of(:climb(id)) > 0 }
+}
+
+// Each hold or climb that differs from how it was in `earlier` has been announced since.
+pub spec fn State.follows(self, earlier: State) -> Bool {
+  @news.follows(earlier.news)
+    and (every id: HoldId {
+      @holds.row(id) == earlier.holds.row(id) or @news.stamp_of(:hold(id)) > earlier.news.latest
+    })
+    and every id: ClimbId {
+      @climbs.row(id) == earlier.climbs.row(id) or @news.stamp_of(:climb(id)) > earlier.news.latest
+    }
+}
+
 pub proof fn new_state_is_valid() {
-  claim State {}.mirrors_wall() and State {}.has_true_history()
+  claim State {}.mirrors_wall() and State {}.has_true_history() and State {}.has_full_news()
+}
+
+// So a state follows each one before it, however many changes lie between them.
+pub proof fn following_is_transitive(first: State, second: State, third: State) {
+  claim first.follows(first)
+  claim if second.follows(first) and third.follows(second) { third.follows(first) }
 }
 
 // ## People
@@ -250,7 +299,7 @@ pub fn State.hold(self, id: HoldId) -> Hold { @holds.get(id) else fail Rejection
 pub fn State.change_hold(edit self, id: HoldId, now: Hold?) -> List<ClimbId> {
   claim if succeeds and (old self).mirrors_wall() { @mirrors_wall() }
   claim if succeeds and (old self).has_true_history() { @has_true_history() }
-  claim @has_versions_of(old self)
+  claim @has_versions_of(old self) and @climbs.has_same_origin(old @climbs)
   claim succeeds == ((old @holds).row(id) is not none)
   claim if succeeds { @holds.row(id) == now }
   claim every other: HoldId { other == id or @holds.row(other) == (old @holds).row(other) }
@@ -277,7 +326,7 @@ pub fn State.change_hold(edit self, id: HoldId, now: Hold?) -> List<ClimbId> {
   var affected = List<ClimbId>()
   climb_ids = @climbs.all().keys()
   for done, climb_id in climb_ids {
-    invariant @has_versions_of(old self)
+    invariant @has_versions_of(old self) and @climbs.has_same_origin(old @climbs)
     invariant if (old self).has_true_history() { @has_true_history() }
     invariant if (old self).mirrors_wall() {
       every other: ClimbId {

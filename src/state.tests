@@ -104,6 +104,18 @@ test "a retired climb can't be brought back, and its id can't be made free again
   })
 }
 
+test "a change to a hold has to be announced, and so does the change to its climb" {
+  before = gym()
+  var after = copy before
+  _ = after.change_hold(HoldId(2), none)
+  subjects: List<Subject> = [:hold(HoldId(2)), :climb(ladder)]
+
+  after.news.announce_all([subjects[each(0, 1)]])
+  expect not announces_changes(before, after)
+  after.news.announce_all(subjects)
+  expect announces_changes(before, after)
+}
+
 // ## Quotas
 
 test "an author has room for 500 climbs, and retiring one makes more" {
