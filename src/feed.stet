@@ -1,10 +1,19 @@
 // A viewer's live list: first everything that's on the wall, and then whatever changes.
-import ./lines
+import ./climb { Climb, ClimbId }
 import ./news { Stamp, Subject }
+import ./route { Status }
 import ./state { State }
-import ./wall { Span }
+import ./wall { Hold, HoldId, Span }
 
 const batch_size = 100
+
+// How a hold or a climb now is, or none if it has gone. It replaces what the viewer had.
+pub type Update = hold(HoldId, Hold?) | climb(ClimbId, (Climb, Status)?)
+
+fn Update.is_gone(self) -> Bool { self is :hold(_, none) | :climb(_, none) }
+
+// `is_synced` is set if these updates bring the viewer level with the state.
+pub data Batch { updates: List<Update> = [], is_synced: Bool = false }
 
 pub type Feed {
   span: Span,
@@ -16,35 +25,31 @@ pub fn Feed.new(state: State, span: Span) -> Feed { Feed { span, began: state.ne
 
 pub fn Feed.is_behind(self, state: State) -> Bool { @sent != state.news.latest }
 
-// Returns the next lines to push, and the feed as it is once they're sent. When they bring the
-// viewer level with `state`, the last of them says so.
-pub fn Feed.next_batch(take self, state: State) -> (Text, Feed) {
-  if not @is_behind(state) { return ("", self) }
+// Returns the next updates to push, and the feed as it is once they're sent.
+pub fn Feed.next_batch(take self, state: State) -> (Batch, Feed) {
+  if not @is_behind(state) { return (Batch {}, self) }
 
-  var batch = "", sent = @sent else 0
+  var updates = List<Update>(), sent = @sent else 0
   for (stamp, subject) in state.news.after(sent, batch_size) {
     sent = stamp
+    update = update_about(state, subject, @span)
 
     // The viewer has never heard of something that went before they began to watch.
-    if stamp <= @began and is_gone(state, subject) { continue }
-    batch.add("* {line_about(state, subject, @span)}\n")
+    if stamp <= @began and update.is_gone() { continue }
+    updates.push(update)
   }
 
-  if sent == state.news.latest { batch.add("* synced\n") }
   @sent = sent
-  (batch, self)
+  (Batch { updates, is_synced: sent == state.news.latest }, self)
 }
 
-fn is_gone(state: State, subject: Subject) -> Bool {
+fn update_about(state: State, subject: Subject, span: Span) -> Update {
   match subject {
-    :hold(id) => not state.holds.has(id)
-    :climb(id) => not state.climbs.has(id)
-  }
-}
-
-fn line_about(state: State, subject: Subject, span: Span) -> Text {
-  match subject {
-    :hold(id) => lines.hold(id, state.holds.get(id))
-    :climb(id) => lines.climb(id, state.climbs.get(id) else return "climb {id} gone", span)
+    :hold(id) => :hold(id, state.holds.get(id))
+    :climb(id) => {
+      climb = state.climbs.get(id) else return :climb(id, none)
+      status = climb.route.status(span)
+      :climb(id, (climb, status))
+    }
   }
 }

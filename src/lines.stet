@@ -1,5 +1,7 @@
 // Words the lines that clients are sent.
 import ./climb { Climb, ClimbId, Version }
+import ./feed { Batch, Update }
+import ./route { Status }
 import ./state { Ascent, AscentKey, Snapshot }
 import ./substitutes { Suggestion }
 import ./wall { Hold, HoldId, Span }
@@ -19,10 +21,10 @@ fn describe(on_wall: Hold) -> Text {
   "{on_wall.kind.name} {on_wall.point.x} {on_wall.point.y} {on_wall.angle}"
 }
 
-// A climb as it's listed for a viewer with this span.
-pub fn climb(id: ClimbId, listed: Climb, span: Span) -> Text {
+// `status` is the one for the viewer's span.
+pub fn climb(id: ClimbId, listed: Climb, status: Status) -> Text {
   fields: List<Text> = [
-    "climb {id} {listed.route.status(span).name}",
+    "climb {id} {status.name}",
     "version={listed.version}",
     "needs={span_or_dash(listed.route.span_needed())}",
     "author={listed.author}",
@@ -32,6 +34,21 @@ pub fn climb(id: ClimbId, listed: Climb, span: Span) -> Text {
     "title={listed.title}",
   ]
   fields.join(" ")
+}
+
+pub fn pushes(batch: Batch) -> Text {
+  var text = ""
+  for each in batch.updates { text.add("* {update(each)}\n") }
+  if batch.is_synced { text.add("* synced\n") }
+  text
+}
+
+fn update(pushed: Update) -> Text {
+  match pushed {
+    :hold(id, now) => hold(id, now)
+    :climb(id, some((listed, status))) => climb(id, listed, status)
+    :climb(id, none) => "climb {id} gone"
+  }
 }
 
 // Tells the staff what their change to a hold did to a climb.

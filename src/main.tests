@@ -494,6 +494,20 @@ test "a viewer who stops reading holds nobody up, and skips to the latest versio
   })
 }
 
+test "a list that takes several batches is synced once, at its end" {
+  with_server(() => {
+    // The news begins with a whole batch of holds that have gone, and there's nothing to say of
+    // those.
+    for id in 1..=350 {
+      expect send("sam", "place jug 1 2 3") == "ok {id}"
+      if id <= 100 { expect send("sam", "remove {id}") == "ok 0" }
+    }
+
+    pushes = List.filled_by(250, i => "* hold {101 + i} jug 1 2 3")
+    expect send("sam", "watch 100") == "ok\n{pushes.join("\n")}\n* synced"
+  })
+}
+
 test "a shutdown doesn't wait for a viewer" {
   with_ladder(() => {
     _ = send("bo", "watch 120")

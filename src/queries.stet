@@ -13,7 +13,10 @@ pub fn run(state: State, query: Query) -> Text {
     :holds => lines.listing(state.holds.all().map(row => lines.hold(row.key(), row.value())))
     :list(span, after) => {
       page = state.climbs.all().after(after).limit(page_size)
-      lines.listing(page.map(row => lines.climb(row.key(), row.value(), span)))
+      lines.listing(page.map(row => {
+        climb = row.value()
+        lines.climb(row.key(), climb, climb.route.status(span))
+      }))
     }
     :chain(id, span) => {
       chain = state.climb(id).route.chain(span) else fail Rejection.unreachable

@@ -11,6 +11,7 @@ import server/rules
 import server/store
 import ./commands
 import ./feed { Feed }
+import ./lines
 import ./people { Caller }
 import ./protocol
 import ./queries
@@ -80,7 +81,7 @@ fn push_until_request(
   loop {
     (batch, advanced) = read_as(caller, state => feed.next_batch(state))
     feed = advanced
-    connection.send(batch)
+    connection.send(lines.pushes(batch))
 
     news = database.watch(state => feed.is_behind(state) or not state.admits(caller))
     connection.mark_idle()
