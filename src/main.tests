@@ -580,6 +580,29 @@ test "when a hold moves just as an editor drops it, the edit comes first or not 
   })
 }
 
+// Returns the last line that was pushed about climb 1.
+fn last_pushed(pushed: Str) -> Text {
+  pushed.lines().last_where(line => line.starts_with("* climb 1 ")) else panic("there's none")
+}
+
+test "a viewer who begins to watch just as the staff and the author make changes misses neither" {
+  with_ladder(() => {
+    (first, moved, invited) = simulate(only: [], () => {
+      tasks.all(
+        () => send("bo", "watch 150"),
+        () => send("sam", "move 2 100 40"),
+        () => send("ann", "invite 1 bo"),
+      )
+    })
+
+    expect (moved, invited) == ("ok 1\naffected 1 version=2 needs=160", "ok")
+    pushed: Text = "{first}\n{receive("bo")}".trim_end()
+    expect pushed.ends_with("* synced")
+    expect last_pushed(pushed)
+      == "* climb 1 too_far version=2 needs=160 author=ann editors=bo holds=1,2,3,4 changed=2 title=The Ladder"
+  })
+}
+
 test "a change that can't be saved isn't pushed or listed" {
   with_ladder(() => {
     _ = send("bo", "watch 120")
@@ -605,5 +628,8 @@ test "whatever fails, a hold moves along with its climb and its history, and wha
 
     expect ascents() == ["1 bo"] or (ascents() == [] and climbed != "ok")
     expect send("sam", "show 1 1").contains("hold 2 crimp 100 100 0")
+
+    // The news is saved with the rest.
+    expect last_pushed(send("sam", "watch 150")).contains(" too_far ") == has_moved
   })
 }

@@ -364,13 +364,16 @@ fn Viewer.read(edit self, pushed: Str) {
 }
 
 fn Model.expect_list(self, edit viewer: Viewer) {
-  viewer.read(receive(viewer.name))
-  var expected = @wall.keys().map(id => @hold_line(id))
+  holds = @wall.keys().sorted().map(id => @hold_line(id))
+  var climbs = List<Text>()
   for i, climb in @climbs {
-    if not climb.is_retired { expected.push(@climb_line(i + 1, viewer.span)) }
+    if not climb.is_retired { climbs.push(@climb_line(i + 1, viewer.span)) }
   }
 
-  expect viewer.list.values().sorted() == expected.sorted()
+  viewer.read(receive(viewer.name))
+  expect viewer.list.values().sorted() == (holds + climbs).sorted()
+  expect send("sam", "holds") == listing(holds)
+  expect send("sam", "list {viewer.span}") == listing(climbs)
 }
 
 fn Model.expect_suggestions(self) {
