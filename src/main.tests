@@ -95,6 +95,30 @@ test "a member's token is neither saved nor logged" {
   })
 }
 
+test "nothing that others are sent depends on a member's token" {
+  with_ladder(() => {
+    expect send("ann", "climbed 1 1") == "ok"
+    _ = send("sam", "remove 2")
+    requests = [
+      "holds", "list 100", "chain 1 200", "suggest 1", "show 1 1", "ascents 1", "ascents 9",
+      "invite 1 ann", "enroll ann", "watch 100",
+    ]
+
+    var seen = List<List<Text>>()
+    for world in 0..2 {
+      var replies = List<Text>()
+      for request in requests { replies.push(send("bo", request)) }
+      replies.push(send("stranger-{world}", "member ann guess"))
+      seen.push(replies)
+
+      expect send("sam", "enroll ann").starts_with("ok ")
+      expect receive("bo") == ""
+    }
+
+    expect seen[0] == seen[1]
+  })
+}
+
 // ## The wall
 
 test "the holds that staff place survive a power failure" {
