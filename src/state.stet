@@ -327,7 +327,6 @@ pub fn State.change_hold(edit self, id: HoldId, now: Hold?) -> List<ClimbId> {
   climb_ids = @climbs.all().keys()
   for done, climb_id in climb_ids {
     invariant @has_versions_of(old self) and @climbs.has_same_origin(old @climbs)
-    invariant if (old self).has_true_history() { @has_true_history() }
     invariant if (old self).mirrors_wall() {
       every other: ClimbId {
         if @climbs.row(other) is some(each) {

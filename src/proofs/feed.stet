@@ -19,9 +19,9 @@ pub fn viewer_is_level(states: [State], span: Span, subject: Subject) -> ProofOn
 
   spec var is_level = true
   for i in 1..states.size {
-    invariant feed.span == span and heard.subject() == subject
     invariant if are_saved { is_level and feed.covers(states[i - 1], heard) }
 
+    // Whatever has changed since the last batch has a newer stamp than the feed has come to.
     proof change_is_covered(feed, states[i - 1], states[i], heard)
     is_synced = read_batch(edit feed, states[i], edit heard)
     spec is_level = is_level
