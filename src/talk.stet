@@ -79,9 +79,14 @@ fn push_until_request(
 ) -> List<u8> {
   connection.idle_timeout = forever  // A viewer may only listen. TCP keepalive drops a dead one.
   loop {
-    (batch, advanced) = read_as(caller, state => feed.next_batch(state))
+    // A batch is far larger than its lines, so it isn't kept while they wait for a slow viewer.
+    (pushes, advanced) = read_as(caller, state => {
+      (batch, next) = feed.next_batch(state)
+      (lines.pushes(batch), next)
+    })
+
     feed = advanced
-    connection.send(lines.pushes(batch))
+    connection.send(pushes)
 
     news = database.watch(state => feed.is_behind(state) or not state.admits(caller))
     connection.mark_idle()
