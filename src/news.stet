@@ -52,6 +52,7 @@ pub spec fn News.follows(self, earlier: News) -> Bool {
 pub fn News.announce_all(edit self, changed: [Subject]) {
   claim if (old self).is_valid() { @is_valid() }
   claim @follows(old self)
+  claim every subject in changed { @stamp_of(subject) > old @latest }
 
   for subject in changed { @announce(subject) }
 }

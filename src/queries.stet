@@ -45,6 +45,15 @@ pub fn suggestions(state: State, climb: Climb) -> List<Suggestion> {
       and each.shows_span_for(climb.route)
   }
 
+  // A changed hold is offered a substitute whenever there's one nearby.
+  claim every chosen in climb.changed_holds() {
+    every (id, hold) in state.holds.entries() {
+      if substitutes.is_candidate(climb.route, chosen, id, hold) {
+        any each in result { each.replaced == chosen.id }
+      }
+    }
+  }
+
   wall = state.holds.all().to_list()
   climb.changed_holds().flat_map(chosen => substitutes.suggest(climb.route, chosen, wall))
 }

@@ -12,7 +12,7 @@ const max_suggestions = 3
 pub data Suggestion { replaced: HoldId, id: HoldId, hold: Hold, span_needed: Span? }
 
 // The hold isn't in the route yet, and is within 75 cm of where the changed one was.
-spec fn is_candidate(route: Route, chosen: Slot, id: HoldId, hold: Hold) -> Bool {
+pub spec fn is_candidate(route: Route, chosen: Slot, id: HoldId, hold: Hold) -> Bool {
   not route.includes(id) and reach.is_move(chosen, Slot { id, hold }, 75)
 }
 
@@ -29,6 +29,10 @@ pub spec fn Suggestion.shows_span_for(self, route: Route) -> Bool {
 // it, by kind, place and angle in that order.
 pub fn suggest(route: Route, chosen: Slot, wall: [(HoldId, Hold)]) -> List<Suggestion> {
   claim result.size == min(wall.count(((id, hold)) => is_candidate(route, chosen, id, hold)), 3)
+  claim if wall.any(((id, hold)) => is_candidate(route, chosen, id, hold)) {
+    result.first()?.replaced == chosen.id
+  }
+
   claim every each in result {
     each.replaced == chosen.id
       and wall.has((each.id, each.hold))
