@@ -23,6 +23,7 @@
 - Substitutes come from the 20 holds nearest to where the changed one was, within 75 cm. Those that keep the climb's span come first, and then the same kind, the nearest and the least turned.
 - The author may accept any hold as a substitute, but only if it's still as they describe it.
 - A member has at most one ascent of each version, with the time that it was first recorded. It may be of an old version or a retired climb, but not of a broken version. It's taken on the member's word.
+- A climb's title and author never change.
 - A retired climb can't be brought back. Its versions and ascents can still be read.
 - A revoked member's connections end at their next request, or at once if they're watching. Their climbs, invitations and ascents stay under their name, for whoever is next enrolled with it.
 - A name is 1 to 32 of a-z, 0-9 and _. A title is up to 100 bytes, with no control characters.

@@ -79,15 +79,44 @@ A climb is `reachable`, `too_far` for this span, or `broken` if its start or fin
 src/rejection.stet explains the words after `err`, which mean that nothing changed. There are two more: `too_long` for a line over 4,096 bytes, and `down` if the store failed. Those two, `unknown` and `denied` close the connection. After `err down` or no reply, a write may or may not have been saved, so look before you repeat a `place` or a `set`.
 
 ## What's proved
-- A climb's status is `reachable` exactly when a chain of its holds joins its start to its finish, with every move within the span. The span that it needs is the shortest for which that's so.
+**Reach**
+- A climb's status is `reachable` exactly when a chain of its holds joins its start to its finish, with every move within the span. The span that it needs is the shortest for which that's so. It's `broken` exactly when its start or its finish is gone.
+- `chain` finds such a chain whenever there is one.
+
+**Changes to the wall**
 - After every change, each climb has its holds just as they are on the wall.
-- A version or an ascent is never changed or removed once it's saved. A member can add only their own ascents, and only to a version that exists.
-- Which holds a climb has is changed only by its author, or by an invited editor while each of them is still as it was when it was chosen. Only the author can accept a substitute.
-- An edit or a substitute is refused unless it names the latest version.
-- Only staff change the wall or the members.
+- When a hold is moved, turned or removed, the affected climbs are exactly those that use it. Each gets one new version, and the other climbs are left alone.
+- A climb's `changed` holds are exactly those that aren't on the wall as they were when they were chosen.
+- Only staff change the wall or the members. A command that writes is carried out in its caller's name, and is refused if their token has been revoked or replaced.
 
-The proofs take the store's library on trust, and take a caller to be who they signed in as.
+**Live lists**
+- A viewer who has applied each batch of updates has, whenever one is synced, every hold and climb as it then is, and no others. Each climb has the status for their own span. That holds however far behind they fell, and whatever changed between batches.
+- Each batch brings a viewer who is behind closer to the latest change, and the one that reaches it is synced.
+- Both are about the updates as values. Wording them, sending them, and waking the connection when there's news are only tested. The first also rests on the rule that's checked at run time, below.
 
-One rule is checked on every change, which isn't saved if it fails: a climb's holds are those saved under its version.
+**Versions and ascents**
+- A climb's holds, title and author are those saved under its version. Its title never changes, its version never goes down, and once it's retired it never comes back.
+- A version or an ascent is never changed or removed once it's saved. A member can add only their own ascents.
+- `climbed` is accepted from a member exactly when that version exists and has its start and its finish, and it's filed under that version.
 
-The rest is only tested. That includes signing in, parsing requests, wording the lines, getting changes to viewers, choosing substitutes, that a chain has the fewest moves, and that confirmed writes survive a crash.
+**Edits and substitutes**
+- Which holds a climb has is changed only by its author, or by an invited editor while each of them is still as it was when it was chosen. No command does that but an `edit` or an `accept` that names the climb and its latest version. An edit gives it just the holds that were listed.
+- `accept` goes through exactly when the author sends it, for a changed hold of the latest version, with a substitute that isn't in the climb and is on the wall just as they describe it. It replaces that hold and no other.
+- A changed hold is offered a substitute whenever a hold that isn't in the climb is within 75 cm of where it was. The author can accept any suggestion as it's given, and the climb then needs the span that it showed. Which three are offered, and in what order, is only tested.
+
+### Where the proofs stop
+They begin at a parsed request from a caller who has signed in, and end before the reply is worded. "Accepted" there leaves out a member who is writing too fast, and a store that fails.
+
+They take the store's library on trust. What they say of saved data is shown of an empty store and then of each change, so they don't check data that anything else wrote.
+
+### Checked at run time
+A change isn't saved unless each hold and climb that it alters is in the news that viewers are sent from.
+
+### Only tested
+- Signing in, timeouts, quotas, and the limit on a member's writes.
+- That tokens aren't saved or logged, and that no reply to others depends on one.
+- Parsing requests, wording the lines, and what `holds`, `list`, `show` and `ascents` put on a page.
+- That the other commands accept a valid request and do as it asks, and that a chain has the fewest moves.
+- That confirmed writes survive a crash.
+
+src/model.tests compares the server's replies, suggestions and live lists with a plain model, on generated steps. src/main.tests has races, crashes and failing disks, and test/full_wall.stet runs the built server at its limits.
