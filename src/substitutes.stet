@@ -17,6 +17,7 @@ pub spec fn is_candidate(route: Route, chosen: Slot, id: HoldId, hold: Hold) -> 
 }
 
 pub spec fn Suggestion.shows_span_for(self, route: Route) -> Bool {
+  opaque
   every later: Route {
     if is_replaced(route.slots, @replaced, Slot { id: @id, hold: @hold }, later.slots) {
       reach.needs(later.slots, @span_needed)
@@ -48,10 +49,8 @@ pub fn suggest(route: Route, chosen: Slot, wall: [(HoldId, Hold)]) -> List<Sugge
 
   nearby.sort_by_int(((_, hold)) => hold.point.squared_distance(was.point))
 
-  var suggestions = nearby.first_items(max_candidates).map(((id, hold)) => {
-    span_needed = route.replacing(chosen.id, Slot { id, hold }).span_needed()
-    Suggestion { replaced: chosen.id, id, hold, span_needed }
-  })
+  var suggestions =
+    nearby.first_items(max_candidates).map(((id, hold)) => try_out(route, chosen.id, id, hold))
 
   // A climb whose start or finish is gone as well is equally out of reach with any substitute.
   span_before = route.replacing(chosen.id, chosen).span_needed() else max_span
@@ -65,6 +64,13 @@ pub fn suggest(route: Route, chosen: Slot, wall: [(HoldId, Hold)]) -> List<Sugge
   )
   suggestions.truncate(max_suggestions)
   suggestions
+}
+
+fn try_out(route: Route, replaced: HoldId, id: HoldId, hold: Hold) -> Suggestion {
+  claim result.shows_span_for(route)
+
+  span_needed = route.replacing(replaced, Slot { id, hold }).span_needed()
+  Suggestion { replaced, id, hold, span_needed }
 }
 
 fn turn_between(a: Angle, b: Angle) -> Int {
