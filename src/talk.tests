@@ -1,0 +1,76 @@
+// How the server's connections are shared out, whatever members do with theirs.
+import server/scenarios { close, wait }
+import ./scenes { send, sign_in_staff, with_server }
+
+type Member = ann | bo
+
+// How one of a member's connections ends.
+type Ending = hangs_up | sends_nonsense | sends_too_much
+
+type Step =
+  | connect(member: Member, is_watching: Bool)
+  | end(member: Member, ending: Ending)
+  | guess(member: Member)  // A stranger tries the member's name.
+  | enroll(member: Member)
+
+const share = 50
+
+// A member's latest token, and the connections that have signed in with it.
+data Account { token: Text, open: List<Text> = [] }
+
+data Gym { accounts: Map<Member, Account> = Map(), connections_made: Int = 0 }
+
+fn Gym.new_connection(edit self) -> Text {
+  @connections_made += 1
+  "tablet-{@connections_made}"
+}
+
+fn Gym.take_step(edit self, step: Step) {
+  match step {
+    :connect(member, is_watching) => {
+      tablet = @new_connection()
+      edit account = @accounts[member]
+      reply = send(tablet, "member {member.name} {account.token}")
+      expect reply == if account.open.size < share { "ok" } else { "err busy" }
+      if reply != "ok" { return }
+      account.open.push(tablet)
+      if is_watching { expect send(tablet, "watch 100") == "ok\n* synced" }
+    }
+    :end(member, ending) => {
+      tablet = @accounts[member].open.pop() else return
+      match ending {
+        :hangs_up => {}
+        :sends_nonsense => expect send(tablet, "hello") == "err unknown"
+        :sends_too_much => expect send(tablet, "x".repeat(5_000)) == "err too_long"
+      }
+
+      close(tablet)
+      wait(100ms)
+    }
+    :guess(member) => expect send(@new_connection(), "member {member.name} guess") == "err denied"
+    :enroll(member) => {
+      // Whoever has the old token keeps their connections open, but they don't count any more.
+      @accounts[member] = Account { token: send("sam", "enroll {member.name}").trim_prefix("ok ") }
+
+      // With one place left, the steps that follow often meet the limit.
+      for i in 1..share { @take_step(:connect(member, i % 2 == 0)) }
+    }
+  }
+}
+
+test "a member gets in exactly while their token has fewer than 50 connections" (steps: List<Step>)
+    with scenarios {
+  set_time_limit(120s)
+  with_server(() => {
+    var gym = Gym {}
+    for member in Member.all { gym.take_step(:enroll(member)) }
+    for step in steps { gym.take_step(step) }
+
+    // Those who are in aren't pushed out, and there's room for the staff.
+    for _, account in gym.accounts {
+      for tablet in account.open { expect send(tablet, "holds") == "ok 0" }
+    }
+
+    sign_in_staff("front desk")
+  })
+}
