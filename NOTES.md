@@ -29,5 +29,6 @@
 - A name is 1 to 32 of a-z, 0-9 and _. A title is up to 100 bytes, with no control characters.
 - There's room for 5,000 holds, 50,000 members and 10,000 climbs, with up to 500 for one author. A climb has up to 100 holds and 20 editors.
 - A member may send 2,000 writes at once, and 2,000 more a day. Past that they get `err busy`.
+- A member's token may have 50 connections open at once. Signing in on another gets `err busy`. Staff have no such limit.
 - A client has 30 seconds to sign in, and is dropped after 30 minutes of silence unless it's watching.
 - Other writes wait while a hold's climbs are rechecked. That takes about 3 seconds if all 10,000 use the hold and have 100 holds each.

@@ -76,7 +76,7 @@ A climb is `reachable`, `too_far` for this span, or `broken` if its start or fin
 
 `watch` pushes every hold and climb, and then each one that changes, with `* hold ID gone` or `* climb ID gone` for one that goes. At each `* synced`, what you have is the wall as it was at one moment. A slow viewer skips to the latest. Clear your list when a new `watch` gets its `ok`.
 
-src/rejection.stet explains the words after `err`, which mean that nothing changed. There are two more: `too_long` for a line over 4,096 bytes, and `down` if the store failed. Those two, `unknown` and `denied` close the connection. After `err down` or no reply, a write may or may not have been saved, so look before you repeat a `place` or a `set`.
+src/rejection.stet explains the words after `err`, which mean that nothing changed. There are two more: `too_long` for a line over 4,096 bytes, and `down` if the store failed. Those two, `unknown` and `denied` close the connection, and so does `busy` at sign-in. After `err down` or no reply, a write may or may not have been saved, so look before you repeat a `place` or a `set`.
 
 ## What's proved
 **Reach**
@@ -113,7 +113,7 @@ They take the store's library on trust. What they say of saved data is shown of 
 A change isn't saved unless each hold and climb that it alters is in the news that viewers are sent from.
 
 ### Only tested
-- Signing in, timeouts, quotas, and the limit on a member's writes.
+- Signing in, timeouts, quotas, and the limits on a member's writes and connections.
 - That tokens aren't saved or logged, and that no reply to others depends on one.
 - Parsing requests, wording the lines, and what `holds`, `list`, `show` and `ascents` put on a page.
 - That the other commands accept a valid request and do as it asks, and that a chain has the fewest moves.

@@ -1,5 +1,6 @@
 // Handles one connection. A write gets its reply only once it's on disk, and a read sees only
 // what's on disk.
+import codec
 import error
 import net
 import server/auth_throttle
@@ -8,6 +9,7 @@ import server/listener
 import server/marks
 import server/rate
 import server/rules
+import server/slots
 import server/store
 import ./commands
 import ./feed { Feed }
@@ -23,6 +25,10 @@ const signed_in_idle_timeout = 30m
 
 // History is never removed, so this limits how fast one member can fill the disk.
 const member_writes = rate.Rate { name: "member writes", n: 2_000, per: 24h, burst: 2_000 }
+
+// A viewer may stay for good, so without this one member could take every connection. It goes by
+// token, so that whoever has a lost tablet can't keep its owner out once they have a new one.
+const member_connections = slots.Limit { name: "member connections", max_per_key: 50 }
 
 pub const options: listener.Options = listener.Options {
   idle_timeout: 30s,
@@ -45,11 +51,24 @@ pub fn handle_connection(edit connection: listener.Connection, staff_tokens: con
   }
 }
 
-// Answers requests until a failure ends the connection.
 fn converse(edit connection: listener.Connection, staff_tokens: config.Tokens) {
   connection.mark_idle()  // A shutdown doesn't wait for a connection that is between requests.
   first_line = connection.read_line(max_line_size)
   caller = sign_in(connection.socket, first_line, staff_tokens)
+  match caller {
+    :staff => answer_requests(edit connection, caller)
+    :member(_, token) => {
+      slots.try_run(
+        member_connections,
+        codec.hex(token),
+        () => answer_requests(edit connection, caller),
+      ) else fail Rejection.busy
+    }
+  }
+}
+
+// Welcomes a caller who has signed in, and answers them until a failure ends the connection.
+fn answer_requests(edit connection: listener.Connection, caller: Caller) {
   connection.send("ok\n")
 
   var live: Feed? = none
