@@ -340,6 +340,18 @@ test "editors wait while a hold has changed, until the author keeps it" {
   })
 }
 
+test "an edit doesn't undo the author's keeping of a moved hold unseen" {
+  with_ladder(() => {
+    expect send("ann", "invite 1 bo") == "ok"
+    _ = send("sam", "move 2 90 100")
+
+    // Two tablets show version 2, with hold 2 changed. Ann keeps it, and the other swaps it out.
+    expect send("ann", "edit 1 2 1,2,3,4").starts_with("ok ")
+    expect send(each("bo", "ann"), "edit 1 2 1,5,3,4") == "err stale"
+    expect listed("holds=") == "1,2,3,4"
+  })
+}
+
 // ## Substitutes
 
 test "a substitute is suggested to anyone, and goes in only when the author accepts it" {
