@@ -110,6 +110,16 @@ pub State is saved_state.Stored {
     )
     proved require kept_order
 
+    // **Edits.** An edit names the version that it was made to, and replaces what was chosen. So it
+    // could overwrite a choice unseen if that didn't make a new version.
+    choices_have_versions = after.climbs.all_changes(before.climbs, (_, was, now) => {
+      (some(earlier), some(later)) = (was, now) else return true
+      later.chosen == earlier.chosen or later.version > earlier.version
+    })
+
+    kept_choices = tx.keeps_rule("each choice of holds makes a new version", choices_have_versions)
+    proved require kept_choices
+
     // **Consent.** A climb's holds change only with its author's consent. Staff may retire it.
     authors_consent = after.climbs.all_changes(before.climbs, (_, was, now) => {
       match (was, now) {
