@@ -101,6 +101,7 @@ src/rejection.stet explains the words after `err`, which mean that nothing chang
 
 **Edits and substitutes**
 - Which holds a climb has is changed only by its author, or by an invited editor while each of them is still as it was when it was chosen. No command does that but an `edit` or an `accept` that names the climb and its latest version. An edit gives it just the holds that were listed.
+- Choosing other holds, or keeping one that has changed, makes a new version, so another edit to the same version is refused.
 - `accept` goes through exactly when the author sends it, for a changed hold of the latest version, with a substitute that isn't in the climb and is on the wall just as they describe it. It replaces that hold and no other.
 - A changed hold is offered a substitute whenever a hold that isn't in the climb is within 75 cm of where it was. The author can accept any suggestion as it's given, and the climb then needs the span that it showed. Which three are offered, and in what order, is only tested.
 

@@ -21,7 +21,7 @@ pub type Climb {
   pub readonly author: Name,
   pub readonly editors: List<Name> = [],
 
-  // The version goes up whenever the route changes, whether a member or the staff changed it.
+  // The version goes up whenever the staff change the route, or a member changes what's chosen.
   pub readonly version: Version = 1,
   pub readonly route: Route,
 
@@ -90,8 +90,8 @@ pub fn Climb.revise(edit self, member: Name, seen: Version, take route: Route) {
   claim succeeds == (is_allowed and seen == old @version)
   claim if succeeds { @route.slots == old route.slots and @chosen == @route.slots }
 
-  // Any other edit that was made to the same version is then refused.
-  claim if @route.slots != old @route.slots { @version > old @version }
+  // If it changes anything, any other edit that was made to the same version is then refused.
+  claim (@version > old @version) == (@route.slots != old @route.slots or @chosen != old @chosen)
 
   if member != @author {
     if not @editors.has(member) { fail Rejection.forbidden }
@@ -99,7 +99,7 @@ pub fn Climb.revise(edit self, member: Name, seen: Version, take route: Route) {
   }
 
   if seen != @version { fail Rejection.stale }
-  if route.slots != @route.slots { @version += 1 }
+  if route.slots != @route.slots or route.slots != @chosen { @version += 1 }
   @chosen = route.slots
   @route = route
 }

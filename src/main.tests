@@ -333,10 +333,11 @@ test "editors wait while a hold has changed, until the author keeps it" {
       expect send("bo", "edit 1 2 {holds}") == "err needs_author"
     }
 
-    // The holds are those of version 2, so there's no new version.
-    expect send("ann", "edit 1 2 1,2,3,4") == "ok 2"
+    // Keeping it makes a new version, and then the same edit has nothing left to change.
+    expect send("ann", "edit 1 2 1,2,3,4") == "ok 3"
     expect listed("changed=") == "-"
-    expect send("bo", "edit 1 2 1,5,3,4") == "ok 3"
+    expect send("ann", "edit 1 3 1,2,3,4") == "ok 3"
+    expect send("bo", "edit 1 3 1,5,3,4") == "ok 4"
   })
 }
 
@@ -346,7 +347,7 @@ test "an edit doesn't undo the author's keeping of a moved hold unseen" {
     _ = send("sam", "move 2 90 100")
 
     // Two tablets show version 2, with hold 2 changed. Ann keeps it, and the other swaps it out.
-    expect send("ann", "edit 1 2 1,2,3,4").starts_with("ok ")
+    expect send("ann", "edit 1 2 1,2,3,4") == "ok 3"
     expect send(each("bo", "ann"), "edit 1 2 1,5,3,4") == "err stale"
     expect listed("holds=") == "1,2,3,4"
   })

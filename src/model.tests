@@ -21,6 +21,7 @@ type Step =
   | invite(member: Member, climb: ClimbNumber, editor: Member)
   | uninvite(member: Member, climb: ClimbNumber, editor: Member)
   | revise(member: Member, climb: ClimbNumber, is_late: Bool, first: HoldNumber, count: HoldNumber)
+  | keep(member: Member, climb: ClimbNumber)  // An edit that lists the holds that are left.
   | accept(member: Member, climb: ClimbNumber, is_late: Bool, out: HoldNumber, into: HoldNumber)
   | climbed(member: Member, climb: ClimbNumber, is_late: Bool)
   | retire(member: Member?, climb: ClimbNumber)  // With no member, the staff ask.
@@ -105,6 +106,8 @@ fn Model.look_up(self, holds: [Int]) -> List<ModelHold?> { holds.map(id => @wall
 
 fn Model.hold_line(self, id: Int) -> Text { "hold {id} {@wall.get(id)?.words() else "gone"}" }
 
+fn Model.layout(self, holds: [Int]) -> Text { holds.map(id => @hold_line(id)).join("\n") }
+
 fn Model.changed(self, climb: ModelClimb) -> List<Int> {
   climb.holds.filter(id => @wall.get(id) != climb.chosen.get(id))
 }
@@ -130,7 +133,7 @@ fn Model.climb_line(self, number: Int, span: Int) -> Text {
 fn Model.note_versions(edit self) -> List<Text> {
   var affected = List<Text>()
   for i in 0..@climbs.size {
-    layout = @climbs[i].holds.map(id => @hold_line(id)).join("\n")
+    layout = @layout(@climbs[i].holds)
     if @climbs[i].is_retired or @climbs[i].history.last() == layout { continue }
     @climbs[i].history.push(layout)
     span = or_dash(needs(@look_up(@climbs[i].holds)))
@@ -142,9 +145,13 @@ fn Model.note_versions(edit self) -> List<Text> {
 
 // Gives a climb these holds, of which `accepted` are chosen as they now are. Returns its version.
 fn Model.choose(edit self, number: Int, holds: [Int], accepted: [Int]) -> Int {
+  was = copy @climbs[number - 1]
   @climbs[number - 1].holds = holds
   for id in accepted { @climbs[number - 1].chosen[id] = @hold(id) }
-  _ = @note_versions()
+  if holds != was.holds or not @changed(was).is_empty() {
+    @climbs[number - 1].history.push(@layout(holds))
+  }
+
   @climbs[number - 1].history.size
 }
 
@@ -219,6 +226,11 @@ fn Model.pick(self, first: Int, count: Int) -> List<Int> {
   List.filled_by(count, i => (first + i) % 6 + 1).filter(id => @wall.has(id))
 }
 
+fn Model.still_on_wall(self, number: Int) -> List<Int> {
+  climb = @climbs.get(number - 1) else return []
+  climb.holds.filter(id => @wall.has(id))
+}
+
 // A member who is late has seen only the version before the latest.
 fn Model.seen(self, number: Int, is_late: Bool) -> Int {
   (@climbs.get(number - 1)?.history.size else 1) - if is_late { 1 } else { 0 }
@@ -241,6 +253,9 @@ fn Model.request(self, step: Step) -> (Text, Text) {
     :revise(member, number, is_late, first, count) => {
       (member.name, "edit {number} {@seen(number, is_late)} {commas(@pick(first, count))}")
     }
+    :keep(member, number) => {
+      (member.name, "edit {number} {@seen(number, false)} {commas(@still_on_wall(number))}")
+    }
     :accept(member, number, is_late, out, into) => {
       described = @wall.get(into)?.words() else "jug 0 0 0"
       (member.name, "accept {number} {@seen(number, is_late)} {out} {into} {described}")
@@ -248,6 +263,15 @@ fn Model.request(self, step: Step) -> (Text, Text) {
     :climbed(member, number, is_late) => (member.name, "climbed {number} {@seen(number, is_late)}")
     :retire(member, number) => (member?.name else "sam", "retire {number}")
   }
+}
+
+fn Model.revise(edit self, member: Member, number: Int, is_late: Bool, holds: [Int]) -> Text {
+  refuse_if(holds.size < 2 or @seen(number, is_late) == 0, "bad")
+  climb = @climb(number)
+  refuse_if(member != climb.author and member != climb.editor, "forbidden")
+  refuse_if(member != climb.author and not @changed(climb).is_empty(), "needs_author")
+  refuse_if(is_late, "stale")
+  "ok {@choose(number, holds, holds)}"
 }
 
 // Takes the step on the model, and returns the reply that it should get.
@@ -285,15 +309,9 @@ fn Model.apply(edit self, step: Step) -> Text {
       if editor != member { @climbs[number - 1].editor = none }
       "ok"
     }
-    :revise(member, number, is_late, first, count) => {
-      holds = @pick(first, count)
-      refuse_if(holds.size < 2 or @seen(number, is_late) == 0, "bad")
-      climb = @climb(number)
-      refuse_if(member != climb.author and member != climb.editor, "forbidden")
-      refuse_if(member != climb.author and not @changed(climb).is_empty(), "needs_author")
-      refuse_if(is_late, "stale")
-      "ok {@choose(number, holds, holds)}"
-    }
+    :revise(member, number, is_late, first, count) =>
+      @revise(member, number, is_late, @pick(first, count))
+    :keep(member, number) => @revise(member, number, false, @still_on_wall(number))
     :accept(member, number, is_late, out, into) => {
       refuse_if(@seen(number, is_late) == 0, "bad")
       _ = @hold(into)
