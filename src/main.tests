@@ -413,6 +413,20 @@ test "a climb that lost its start and its finish can be mended one hold at a tim
   })
 }
 
+test "a hold that would restore the climb is still offered first when another is gone too" {
+  with_ladder(() => {
+    // Hold 2, a crimp, gives way to a jug, and there are more crimps well off the line.
+    for hold in ["jug 100 100 0", "crimp 100 40 0", "crimp 100 30 0"] {
+      _ = send("sam", "place {hold}")
+    }
+
+    for gone in [2, each(1, 3, 4)] { _ = send("sam", "remove {gone}") }
+    reply = send("ann", "suggest 1")
+    offers = reply.lines().filter(line => line.starts_with("substitute 1 3 2 "))
+    expect offers[0].contains(" 7 jug 100 100 0 ")
+  })
+}
+
 // ## Ascents
 
 // Returns climb 1's ascents as a version and a name each, without their times.
