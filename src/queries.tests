@@ -1,6 +1,7 @@
-// Listings that are longer than a page.
 import ./climb { ClimbId }
-import ./wall { Hold, Point }
+import ./wall { Hold, HoldId, Kind, Point, Slot }
+
+// ## Listings that are longer than a page
 
 fn gym_with_climbs(count: Int) -> State {
   var state = State()
@@ -48,4 +49,45 @@ test "ascents are listed 200 at a time, in order of version and name, and only t
   expect page(state, :ascents(ClimbId(2), none), 4) == expected[..200]
   expect page(state, :ascents(ClimbId(2), (7, "m29")), 4) == expected[200..]
   expect page(state, :ascents(ClimbId(2), (10, "m39")), 4) == []
+}
+
+// ## Suggestions
+
+type Cell = Int where 0 <= it <= 8
+data Spot { kind: Kind, x: Cell, y: Cell }
+
+fn Spot.hold(self) -> Hold {
+  Hold { kind: @kind, point: Point { x: @x * 20, y: @y * 20 }, angle: 0 }
+}
+
+// One of a climb's holds. The staff may take it off, and put one of any kind in the same spot.
+data Fate { spot: Spot, successor: Kind? }
+
+test "however many holds are swapped in place, the best substitute for each keeps the climb's span" (
+  start: Fate,
+  middle: List<Fate>,
+  finish: Fate,
+  spare: List<Spot>,
+) {
+  var state = State()
+  fates = [start] + middle.first_items(98) + [finish]
+  holds = fates.map(fate => state.place_hold(fate.spot.hold()))
+  for spot in spare { _ = state.place_hold(spot.hold()) }
+  id = state.set_climb("ann", "Reset", holds)
+  as_set = state.climb(id).route
+
+  var swapped = List<HoldId>()
+  for i, fate in fates {
+    kind = fate.successor else continue
+    _ = state.change_hold(holds[i], none)
+    _ = state.place_hold(Spot { ..fate.spot, kind }.hold())
+    swapped.push(holds[i])
+  }
+
+  offered = suggestions(state, state.climb(id))
+  for hold in swapped {
+    best = offered.first_where(offer => offer.replaced == hold) else panic("none was offered")
+    mended = as_set.replacing(hold, Slot { id: best.id, hold: best.hold })
+    expect mended.status(as_set.span_needed() else panic("it was whole")) is :reachable
+  }
 }
