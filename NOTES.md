@@ -20,7 +20,7 @@
 - A removed hold never comes back. Placing it again makes a new hold, which is then suggested as a substitute.
 - Two holds may be at the same point.
 - An edit that keeps a moved or turned hold makes a new version, and so does one that lists the holds in another order. One that changes nothing doesn't.
-- Substitutes come from the 20 holds nearest to where the changed one was, within 75 cm. Those that keep the climb's span come first, and then the same kind, the nearest and the least turned.
+- Substitutes come from the 20 holds nearest to where the changed one was, within 75 cm. Those that add the least to the climb's span come first, both as it now is and, on a tie, with its other changed holds put back. Then come the same kind, the nearest and the least turned.
 - The author may accept any hold as a substitute, but only if it's still as they describe it.
 - A member has at most one ascent of each version, with the time that it was first recorded. It may be of an old version or a retired climb, but not of a broken version. It's taken on the member's word.
 - A climb's title and author never change.

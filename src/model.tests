@@ -165,13 +165,21 @@ fn Model.change_hold(edit self, id: Int, now: ModelHold?) -> Text {
 
 data Offer { out: Int, into: Int, needs: Int? }
 
+fn excess(span: Int?, over: Int?) -> Int {
+  if span is some(now) and over is some(before) { max(now - before, 0) } else { 0 }
+}
+
 // Lower is better, and these are compared in order.
 fn Model.demerits(self, climb: ModelClimb, offer: Offer) -> List<Int> {
   (was, hold) = (climb.chosen[offer.out], @wall[offer.into])
   unchanged = needs(climb.holds.map(id => if id == offer.out { some(was) } else { @wall.get(id) }))
+  as_chosen = needs(climb.holds.map(id => climb.chosen.get(id)))
+  mended =
+    needs(climb.holds.map(id => if id == offer.out { some(hold) } else { climb.chosen.get(id) }))
   turn = (hold.angle - was.angle).floor_mod(360)
   [
-    if offer.needs is some(now) and unchanged is some(before) { max(now - before, 0) } else { 0 },
+    excess(offer.needs, unchanged),
+    excess(mended, as_chosen),
     if hold.shape == was.shape { 0 } else { 1 },
     (hold.x - was.x).pow(2) + (hold.y - was.y).pow(2),
     if turn > 180 { 360 - turn } else { turn },

@@ -3,6 +3,7 @@ import ./climb { Climb }
 import ./lines
 import ./protocol { Query }
 import ./rejection { Rejection }
+import ./route { Route }
 import ./state { AscentKey, State }
 import ./substitutes { Suggestion }
 
@@ -55,5 +56,7 @@ pub fn suggestions(state: State, climb: Climb) -> List<Suggestion> {
   }
 
   wall = state.holds.all().to_list()
-  climb.changed_holds().flat_map(chosen => substitutes.suggest(climb.route, chosen, wall))
+  as_chosen = Route(climb.chosen)
+  climb.changed_holds()
+    .flat_map(chosen => substitutes.suggest(climb.route, as_chosen, chosen, wall))
 }

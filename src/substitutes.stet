@@ -9,7 +9,14 @@ const max_candidates = 20
 const max_suggestions = 3
 
 // `span_needed` is what the climb would need with this hold in the place of `replaced`.
-pub data Suggestion { replaced: HoldId, id: HoldId, hold: Hold, span_needed: Span? }
+// `span_once_mended` is what it would need if its other changed holds were put back too.
+pub data Suggestion {
+  replaced: HoldId,
+  id: HoldId,
+  hold: Hold,
+  span_needed: Span?,
+  span_once_mended: Span?,
+}
 
 // The hold isn't in the route yet, and is within 75 cm of where the changed one was.
 pub spec fn is_candidate(route: Route, chosen: Slot, id: HoldId, hold: Hold) -> Bool {
@@ -25,10 +32,16 @@ pub spec fn Suggestion.shows_span_for(self, route: Route) -> Bool {
   }
 }
 
-// `chosen` is the hold as it was before it changed. The best substitutes come first. Those leave
-// the climb needing no more span than it would with the hold put back, and then are the most like
-// it, by kind, place and angle in that order.
-pub fn suggest(route: Route, chosen: Slot, wall: [(HoldId, Hold)]) -> List<Suggestion> {
+// `chosen` is the hold as it was before it changed, and `as_chosen` has all of the climb's that
+// way. The best substitutes come first. Those add the least to the span that the climb would need
+// with the hold put back, first as the climb now is and then as it was chosen. After that they're
+// the most like the hold, by kind, place and angle in that order.
+pub fn suggest(
+  route: Route,
+  as_chosen: Route,
+  chosen: Slot,
+  wall: [(HoldId, Hold)],
+) -> List<Suggestion> {
   claim result.size == min(wall.count(((id, hold)) => is_candidate(route, chosen, id, hold)), 3)
   claim if wall.any(((id, hold)) => is_candidate(route, chosen, id, hold)) {
     result.first()?.replaced == chosen.id
@@ -49,14 +62,16 @@ pub fn suggest(route: Route, chosen: Slot, wall: [(HoldId, Hold)]) -> List<Sugge
 
   nearby.sort_by_int(((_, hold)) => hold.point.squared_distance(was.point))
 
-  var suggestions =
-    nearby.first_items(max_candidates).map(((id, hold)) => try_out(route, chosen.id, id, hold))
+  var suggestions = nearby.first_items(max_candidates)
+    .map(((id, hold)) => try_out(route, as_chosen, chosen.id, id, hold))
 
-  // A climb whose start or finish is gone as well is equally out of reach with any substitute.
-  span_before = route.replacing(chosen.id, chosen).span_needed() else max_span
+  // Another changed hold may leave the climb equally out of reach with any substitute. Then only
+  // the climb as it was chosen tells them apart.
+  span_before = route.replacing(chosen.id, chosen).span_needed()
   suggestions.sort_by(
     each => (
-      max(each.span_needed else max_span, span_before),
+      added_span(span_before, each.span_needed),
+      added_span(as_chosen.span_needed(), each.span_once_mended),
       each.hold.kind != was.kind,
       each.hold.point.squared_distance(was.point),
       turn_between(each.hold.angle, was.angle),
@@ -66,11 +81,16 @@ pub fn suggest(route: Route, chosen: Slot, wall: [(HoldId, Hold)]) -> List<Sugge
   suggestions
 }
 
-fn try_out(route: Route, replaced: HoldId, id: HoldId, hold: Hold) -> Suggestion {
+fn try_out(route: Route, as_chosen: Route, replaced: HoldId, id: HoldId, hold: Hold) -> Suggestion {
   claim result.shows_span_for(route)
 
   span_needed = route.replacing(replaced, Slot { id, hold }).span_needed()
-  Suggestion { replaced, id, hold, span_needed }
+  span_once_mended = as_chosen.replacing(replaced, Slot { id, hold }).span_needed()
+  Suggestion { replaced, id, hold, span_needed, span_once_mended }
+}
+
+fn added_span(before: Span?, after: Span?) -> Int {
+  max((after else max_span) - (before else max_span), 0)
 }
 
 fn turn_between(a: Angle, b: Angle) -> Int {

@@ -16,7 +16,9 @@ fn suggested(spare: [Hold]) -> List<Int> {
   in_use = slots.filter_map(slot => slot.hold.map(hold => (slot.id, hold)))
   wall = List.filled_by(spare.size, i => (HoldId(i), spare[i])) + in_use
   chosen = Slot { id: HoldId(101), hold: hold_at(100, 100) }
-  suggest(Route(slots), chosen, wall).map(suggestion => Int(suggestion.id))
+  route = Route(slots)
+  suggest(route, route.replacing(chosen.id, chosen), chosen, wall)
+    .map(suggestion => Int(suggestion.id))
 }
 
 test "a hold that keeps the climb within reach beats a closer one of the same kind" {
