@@ -97,7 +97,7 @@ src/rejection.stet explains the words after `err`, which mean that nothing chang
 **Versions and ascents**
 - A climb's holds, title and author are those saved under its version. Its title never changes, its version never goes down, and once it's retired it never comes back.
 - A version or an ascent is never changed or removed once it's saved. A member can add only their own ascents.
-- `climbed` is accepted from a member exactly when that version exists and has its start and its finish, and it's filed under that version.
+- `climbed` is accepted from a member exactly when that version exists and has its start and its finish, and it's filed under that version. No command files any other ascent.
 
 **Edits and substitutes**
 - Which holds a climb has is changed only by its author, or by an invited editor while each of them is still as it was when it was chosen. No command does that but an `edit` or an `accept` that names the climb and its latest version. An edit gives it just the holds that were listed.

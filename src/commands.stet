@@ -6,7 +6,7 @@ import ./people { Actor, Caller, TokenHash }
 import ./protocol { Command, MemberCommand, StaffCommand }
 import ./queries
 import ./rejection { Rejection }
-import ./state { State }
+import ./state { AscentKey, State }
 import ./wall { Hold, HoldId, Slot }
 
 pub fn run(edit state: State, caller: Caller, command: Command, now: Moment) -> Text {
@@ -59,6 +59,16 @@ pub fn run(edit state: State, caller: Caller, command: Command, now: Moment) -> 
   claim if command is :member(:climbed(id, version)) and caller is :member(name, _) {
     succeeds == ((old state).admits(caller) and (old state).could_climb(id, version))
       and if succeeds { state.ascents.row((id, version, name)) is not none }
+  }
+
+  // Nothing else files one, so an ascent is never carried over to a version that wasn't climbed.
+  claim if succeeds {
+    every key: AscentKey {
+      state.ascents.row(key) == (old state).ascents.row(key)
+        or (command is :member(:climbed(id, version))
+          and caller is :member(name, _)
+          and key == (id, version, name))
+    }
   }
 
   state.act_for(caller)
