@@ -5,6 +5,11 @@
 - **What is within a span?** We take the straight line between two holds on a flat wall. Feet, overhangs and the way that a hold faces don't count.
 - **Does turning a hold change a climb?** We say that it does. The climb gets a new version and its author is offered substitutes, though the span that it needs stays the same.
 - **Who is a member?** Staff enroll each by name and hand them a token, and viewers have to sign in too. Staff can issue a new token for a lost tablet, so they're trusted not to sign in as an author themselves.
+- **May a name pass to someone else?** `enroll` can't tell a lost tablet from a second Ann, so she'd get the first one's climbs, ascents and say over substitutes. Yet it's also the only way to mend a climb whose author has left. The alternative is never to use a name again, with separate commands for a new token and a new author.
+- **Should an edit say where it expects each new hold to be?** `set` and `edit` take a hold as it is when they arrive, so one that staff moved a moment before goes in unseen, and isn't marked as changed. Only `accept` checks. The alternative is for both to describe their holds too, which changes the protocol.
+- **Should versions with the same holds share their ascents?** Keeping a moved hold, putting one back, or listing the holds in another order each makes a new version, and earlier ascents stay with the old one.
+- **Are the 20 nearest holds enough?** On a crowded wall, the only substitute that keeps a climb's span may be the 21st, and then it isn't offered. Trying more makes `suggest` slower in proportion.
+- **May history grow without end?** A member who uses all of their writes adds up to 30 MB a day on disk, and each climb that's ever retired keeps about 250 bytes of memory. The alternative is to drop old versions that nobody climbed.
 
 ## Rules that must always hold
 1. A climb is listed as reachable for me only if a chain of its holds joins its start to its finish within my span. If there is such a chain, it's listed as reachable.
@@ -28,7 +33,7 @@
 - A revoked member's connections end at their next request, or at once if they're watching. Their climbs, invitations and ascents stay under their name, for whoever is next enrolled with it.
 - A name is 1 to 32 of a-z, 0-9 and _. A title is up to 100 bytes, with no control characters.
 - There's room for 5,000 holds, 50,000 members and 10,000 climbs, with up to 500 for one author. A climb has up to 100 holds and 20 editors.
-- A member may send 2,000 writes at once, and 2,000 more a day. Past that they get `err busy`.
+- A member may send 2,000 writes at once, and 2,000 more a day. Past that they get `err busy`. Rejected writes count, and a restart gives the allowance back.
 - A member's token may have 50 connections open at once. Signing in on another gets `err busy`. Staff have no such limit.
-- A client has 30 seconds to sign in, and is dropped after 30 minutes of silence unless it's watching.
-- Other writes wait while a hold's climbs are rechecked. That takes about 3 seconds if all 10,000 use the hold and have 100 holds each.
+- A client has 30 seconds to begin signing in, and 30 to finish any line. It's dropped after 30 minutes of silence unless it's watching, or if it reads nothing for a minute while the server waits to send.
+- Other writes wait while a hold's climbs are rechecked. That takes 3 to 4 seconds if all 10,000 use the hold and have 100 holds each.

@@ -6,7 +6,7 @@ A TCP server that mirrors a gym's wall of holds and the climbs that members inve
     export STAFF_TOKENS=sam:$(od -An -N16 -tx1 /dev/urandom | tr -d ' ')
     DATA=data tmp/main --listen 127.0.0.1:7000
 
-STAFF_TOKENS is `name:token` pairs with commas between them, and DATA is the folder to save in. Connections aren't encrypted, so use a network that you trust or a TLS proxy.
+STAFF_TOKENS is `name:token` pairs with commas between them, and DATA is the folder to save in. Connections aren't encrypted, so use a network that you trust or a TLS proxy. For a wall with 10,000 climbs of 100 holds, allow 1 GB of memory. With much less, changing a hold that they all use drops the connection and changes nothing.
 
 ## An example
 Here are two connections, such as `nc 127.0.0.1 7000` makes. Sam is staff, and Ann is a member.
@@ -107,6 +107,8 @@ src/rejection.stet explains the words after `err`, which mean that nothing chang
 
 ### Where the proofs stop
 They begin at a parsed request from a caller who has signed in, and end before the reply is worded. "Accepted" there leaves out a member who is writing too fast, and a store that fails.
+
+For `move`, `turn`, `remove`, `watch`, `list`, `chain` and `suggest`, it's only tested that the request's own hold, climb and span are the ones handed to the proved code.
 
 They take the store's library on trust. What they say of saved data is shown of an empty store and then of each change, so they don't check data that anything else wrote.
 
