@@ -7,6 +7,7 @@
 - **Who is a member?** Staff enroll each by name and hand them a token, and viewers have to sign in too. Staff can issue a new token for a lost tablet, so they're trusted not to sign in as an author themselves.
 - **May a name pass to someone else?** `enroll` can't tell a lost tablet from a second Ann, so she'd get the first one's climbs, ascents and say over substitutes. Yet it's also the only way to mend a climb whose author has left. The alternative is never to use a name again, with separate commands for a new token and a new author.
 - **Should an edit say where it expects each new hold to be?** `set` and `edit` take a hold as it is when they arrive, so one that staff moved a moment before goes in unseen, and isn't marked as changed. Only `accept` checks. The alternative is for both to describe their holds too, which changes the protocol.
+- **Should `place` and `set` be safe to repeat?** One whose connection drops may be saved after the tablet has reconnected and found nothing, and sending it again then makes a duplicate. The alternative is for each to carry an id that the tablet chooses.
 - **Should versions with the same holds share their ascents?** Keeping a moved hold, putting one back, or listing the holds in another order each makes a new version, and earlier ascents stay with the old one.
 - **Are the 20 nearest holds enough?** On a crowded wall, the only substitute that keeps a climb's span may be the 21st, and then it isn't offered. Trying more makes `suggest` slower in proportion.
 - **May history grow without end?** A member who uses all of their writes adds up to 30 MB a day on disk, and each climb that's ever retired keeps about 250 bytes of memory. The alternative is to drop old versions that nobody climbed.

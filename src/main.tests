@@ -681,6 +681,7 @@ test "a change that can't be saved isn't pushed or listed" {
 test "whatever fails, a hold moves along with its climb and its history, and what's confirmed is kept" {
   with_ladder(() => {
     (climbed, moved) = simulate(() => (send("bo", "climbed 1 1"), send("sam", "move 2 100 40")))
+    wait(1m)  // A write whose connection was reset may still be on its way to a slow disk.
     close("sam")
     sign_in_staff("sam")
 
