@@ -58,19 +58,26 @@ fn Gym.take_step(edit self, step: Step) {
   }
 }
 
+// Nobody who is in has been pushed out.
+fn Gym.expect_all_answered(self) {
+  expect send("sam", "holds") == "ok 0"
+  for _, account in @accounts {
+    for tablet in account.open { expect send(tablet, "holds") == "ok 0" }
+  }
+}
+
 test "a member gets in exactly while their token has fewer than 50 connections" (steps: List<Step>)
     with scenarios {
   set_time_limit(120s)
   with_server(() => {
     var gym = Gym {}
     for member in Member.all { gym.take_step(:enroll(member)) }
-    for step in steps { gym.take_step(step) }
-
-    // Those who are in aren't pushed out, and there's room for the staff.
-    for _, account in gym.accounts {
-      for tablet in account.open { expect send(tablet, "holds") == "ok 0" }
+    for i, step in steps {
+      gym.take_step(step)
+      if i % 100 == 99 { gym.expect_all_answered() }  // or they'd be dropped for their silence
     }
 
+    gym.expect_all_answered()
     sign_in_staff("front desk")
   })
 }
