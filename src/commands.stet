@@ -2,7 +2,7 @@
 // discarded if the command is rejected.
 import ./climb { ClimbId, Version }
 import ./lines
-import ./people { Actor, Caller, TokenHash }
+import ./people { Actor, Caller, Name, TokenHash }
 import ./protocol { Command, MemberCommand, StaffCommand }
 import ./queries
 import ./rejection { Rejection }
@@ -15,6 +15,24 @@ pub fn run(edit state: State, caller: Caller, command: Command, now: Moment) -> 
     (old state).admits(caller) and match caller {
       :staff => state.actor == Actor.staff
       :member(name, _) => state.actor == Actor.member(name)
+    }
+  }
+
+  // **Names.** Whoever is let in with a new token has nobody's climbs, invitations or ascents.
+  claim if succeeds and (old state).has_all_names() {
+    every name: Name, token: TokenHash {
+      spec member = Caller.member(name, token)
+      if state.admits(member) and not (old state).admits(member) { state.has_nothing_under(name) }
+    }
+  }
+
+  // Nobody is signed out unless that's what was asked for.
+  claim if succeeds {
+    every name: Name, token: TokenHash {
+      spec member = Caller.member(name, token)
+      if (old state).admits(member) and not state.admits(member) {
+        command == :staff(:revoke(name))
+      }
     }
   }
 

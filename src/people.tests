@@ -1,6 +1,6 @@
 // A name belongs to one person for good. These tests run the real main.
-import server/scenarios
-import ./scenes { join, send, with_server }
+import server/scenarios { close, kill, power_loss, start }
+import ./scenes { join, send, sign_in_staff, with_server }
 
 with scenarios
 
@@ -32,5 +32,74 @@ test "a second Ann is refused after the first is revoked, and under another name
     expect send("sam", "enroll ann") == "err taken"
     _ = join("ann2")
     expect send("ann2", "accept 1 2 2 4 crimp 130 120 45") == "err forbidden"
+  })
+}
+
+// ## Generated steps
+
+// One name begins another, which mustn't matter.
+type Person = ann | ann2 | bo
+
+type Step = enroll(Person) | revoke(Person) | crash(loses_power: Bool)
+
+// Each token that a person was ever given, in order. Only the last can be good.
+data Account { tokens: List<Text>, is_revoked: Bool = false }
+
+data Desk { accounts: Map<Person, Account> = Map() }
+
+fn issue(request: Str) -> Text {
+  reply = send("sam", request)
+  reply.strip_prefix("ok ") else panic("{request} gave {reply}")
+}
+
+fn signs_in(name: Str, token: Str) -> Bool {
+  reply = send("tablet", "member {name} {token}")
+  close("tablet")
+  expect reply is "ok" | "err denied"
+  reply == "ok"
+}
+
+fn restart() {
+  start([])
+  close("sam")
+  sign_in_staff("sam")
+}
+
+fn Desk.take_step(edit self, step: Step) {
+  match step {
+    :enroll(person) => {
+      if @accounts.has(person) {
+        expect send("sam", "enroll {person.name}") == "err taken"
+      } else {
+        @accounts[person] = Account { tokens: [issue("enroll {person.name}")] }
+      }
+    }
+    :revoke(person) => {
+      is_member = @accounts.get(person)?.is_revoked == false
+      expect send("sam", "revoke {person.name}") == if is_member { "ok" } else { "err no_member" }
+      if is_member { @accounts[person].is_revoked = true }
+    }
+    :crash(loses_power) => {
+      if loses_power { power_loss() } else { kill() }
+      restart()
+    }
+  }
+}
+
+test "a name is enrolled only once, and only its owner's latest token signs in" (
+  steps: List<Step>,
+) {
+  set_time_limit(120s)
+  with_server(() => {
+    var desk = Desk {}
+    for step in steps {
+      desk.take_step(step)
+      for person, account in desk.accounts {
+        for token in account.tokens.last_items(2) {
+          is_good = token == account.tokens.last() and not account.is_revoked
+          expect signs_in(person.name, token) == is_good
+        }
+      }
+    }
   })
 }

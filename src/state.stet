@@ -37,7 +37,8 @@ pub type State {
 
   pub readonly news: News = News(),
 
-  // These only ever grow.
+  // These only ever grow. `names` has each one that was ever enrolled.
+  names: store.Table<Name, (), store.OnDisk> = store.Table(),
   versions: store.Table<(ClimbId, Version), Snapshot, store.OnDisk> = store.Table(),
   pub readonly ascents: store.Table<AscentKey, Ascent, store.OnDisk> = store.Table(),
 
@@ -74,6 +75,10 @@ pub State is saved_state.Stored {
     only_staff_enroll = after.tokens.all_changes(before.tokens, (_, _, _) => is_staff)
     kept_members = tx.keeps_rule("only staff enroll and revoke members", only_staff_enroll)
     proved require kept_members
+
+    names_stay = after.names.all_changes(before.names, (_, was, _) => was is none and is_staff)
+    kept_names = tx.keeps_rule("only staff take a name, and it stays taken", names_stay)
+    proved require kept_names
 
     // **Ascents.** An ascent names a version, and neither of them ever changes.
     versions_are_fixed = after.versions.all_old_rows(before.versions, _ => false)
@@ -144,6 +149,9 @@ pub State is saved_state.Stored {
 
       // **Versions.** No change leaves a climb that differs from what's saved under its version.
       proved require if before.has_true_history() { after.has_true_history() and versions_are_true }
+
+      // **Names.** No change leaves anything under a name that isn't taken.
+      proved require if before.has_all_names() { after.has_all_names() }
 
       // **News.** These are all that a viewer's live list relies on.
       proved require if is_announced { after.follows(before) }
@@ -228,6 +236,20 @@ spec fn State.has_true_history(self) -> Bool {
     }
 }
 
+// Each name that's on a token, a climb, an invitation, a version or an ascent is taken.
+pub spec fn State.has_all_names(self) -> Bool {
+  (every name: Name { @tokens.row(name) is none or @is_taken(name) })
+    and (every id: ClimbId {
+      if @climbs.row(id) is some(climb) {
+        @is_taken(climb.author) and every editor in climb.editors { @is_taken(editor) }
+      }
+    })
+    and (every key: (ClimbId, Version) {
+      if @versions.row(key) is some(saved) { @is_taken(saved.author) }
+    })
+    and every key: AscentKey { @ascents.row(key) is none or @is_taken(key.2) }
+}
+
 // Every hold and climb is in the news.
 pub spec fn State.has_full_news(self) -> Bool {
   @news.is_valid()
@@ -248,6 +270,7 @@ pub spec fn State.follows(self, earlier: State) -> Bool {
 
 pub proof fn new_state_is_valid() {
   claim State {}.mirrors_wall() and State {}.has_true_history() and State {}.has_full_news()
+  claim State {}.has_all_names()
 }
 
 // So a state follows each one before it, however many changes lie between them.
@@ -267,6 +290,17 @@ pub fn State.admits(self, caller: Caller) -> Bool {
 
 pub fn State.is_member(self, name: Name) -> Bool { @tokens.has(name) }
 
+pub spec fn State.is_taken(self, name: Name) -> Bool { @names.row(name) is not none }
+
+// No climb, retired or not, no invitation and no ascent is under this name.
+pub spec fn State.has_nothing_under(self, name: Name) -> Bool {
+  (every id: ClimbId {
+    if @climbs.row(id) is some(climb) { climb.author != name and not climb.editors.has(name) }
+  })
+    and (every key: (ClimbId, Version) { @versions.row(key)?.author != name })
+    and every key: AscentKey { @ascents.row(key) is none or key.2 != name }
+}
+
 // Every change begins with this.
 pub fn State.act_for(edit self, caller: Caller) {
   if not @admits(caller) { fail Rejection.denied }
@@ -283,6 +317,7 @@ pub fn State.enroll(edit self, name: Name, token: TokenHash) {
   }
 
   if @tokens.size() >= max_members and not @is_member(name) { fail Rejection.full }
+  @names.put(name, ())
   @tokens.put(name, token)
 }
 
