@@ -54,7 +54,8 @@ Lengths are whole centimeters, with X and Y from 0 to 10,000, and an ANGLE is 0 
 
 | Who | Request | Reply |
 |-|-|-|
-| Staff | `enroll NAME` | The member's token, which replaces any that they had |
+| Staff | `enroll NAME` | The new member's token. A name belongs to one person for good, so one that was ever enrolled gets `err taken` |
+| | `reissue NAME` | A new token for a member who has lost their tablet, or was revoked and has come back. It replaces any that they had |
 | | `revoke NAME` | |
 | | `place KIND X Y ANGLE` | The hold's id |
 | | `move HOLD X Y`, `turn HOLD ANGLE`, `remove HOLD` | A listing of the affected climbs |

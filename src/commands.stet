@@ -18,20 +18,23 @@ pub fn run(edit state: State, caller: Caller, command: Command, now: Moment) -> 
     }
   }
 
-  // **Names.** Whoever is let in with a new token has nobody's climbs, invitations or ascents.
+  // **Names.** Whoever is let in with a new token has nobody's climbs, invitations or ascents,
+  // unless staff asked to reissue that very name.
   claim if succeeds and (old state).has_all_names() {
     every name: Name, token: TokenHash {
       spec member = Caller.member(name, token)
-      if state.admits(member) and not (old state).admits(member) { state.has_nothing_under(name) }
+      if state.admits(member) and not (old state).admits(member) {
+        state.has_nothing_under(name) or command == :staff(:reissue(name))
+      }
     }
   }
 
   // Nobody is signed out unless that's what was asked for.
-  claim if succeeds {
+  claim if succeeds and (old state).has_all_names() {
     every name: Name, token: TokenHash {
       spec member = Caller.member(name, token)
       if (old state).admits(member) and not state.admits(member) {
-        command == :staff(:revoke(name))
+        command == :staff(:revoke(name)) or command == :staff(:reissue(name))
       }
     }
   }
@@ -111,6 +114,11 @@ fn run_for_staff(edit state: State, command: StaffCommand) -> Text {
     :enroll(name) => {
       token = people.new_token()
       state.enroll(name, people.hash_token(token))
+      "ok {token}"
+    }
+    :reissue(name) => {
+      token = people.new_token()
+      state.reissue(name, people.hash_token(token))
       "ok {token}"
     }
     :revoke(name) => {

@@ -49,7 +49,8 @@ test "a member can't do what staff do" {
   with_server(() => {
     _ = join("ann")
     for request in [
-      "place jug 1 2 3", "move 1 2 3", "turn 1 2", "remove 1", "enroll bo", "revoke ann",
+      "place jug 1 2 3", "move 1 2 3", "turn 1 2", "remove 1", "enroll bo", "reissue ann",
+      "revoke ann",
     ] {
       expect send("ann", request) == "err forbidden"
     }
@@ -66,7 +67,7 @@ test "a token that is revoked or replaced stops working on an open connection" {
     expect send("sam", "revoke ann") == "err no_member"
     expect send("ann", "holds") == "err denied"
 
-    token: Text = send("sam", "enroll bo").trim_prefix("ok ")
+    token: Text = send("sam", "reissue bo").trim_prefix("ok ")
     expect send("bo", "place jug 1 2 3") == "err denied"
     expect send("new tablet", "member bo {token}") == "ok"
   })
@@ -100,10 +101,14 @@ test "a member who opens connections without end doesn't shut out the staff" {
 test "a member's token is neither saved nor logged" {
   with_server(() => {
     since = checkpoint()
-    token = join("annabel")
+    first = join("annabel")
+    second: Text = send("sam", "reissue annabel").trim_prefix("ok ")
+    expect send("new tablet", "member annabel {second}") == "ok"
     expect count_writes_containing("annabel") > 0
-    expect count_writes_containing(token) == 0
-    expect since.places_reached(token) == []
+    for token in [first, second] {
+      expect count_writes_containing(token) == 0
+      expect since.places_reached(token) == []
+    }
   })
 }
 
@@ -113,7 +118,7 @@ test "nothing that others are sent depends on a member's token" {
     _ = send("sam", "remove 2")
     requests = [
       "holds", "list 100", "chain 1 200", "suggest 1", "show 1 1", "ascents 1", "ascents 9",
-      "invite 1 ann", "enroll ann", "watch 100",
+      "invite 1 ann", "enroll ann", "reissue ann", "watch 100",
     ]
 
     var seen = List<List<Text>>()
@@ -123,7 +128,7 @@ test "nothing that others are sent depends on a member's token" {
       replies.push(send("stranger-{world}", "member ann guess"))
       seen.push(replies)
 
-      expect send("sam", "enroll ann").starts_with("ok ")
+      expect send("sam", "reissue ann").starts_with("ok ")
       expect receive("bo") == ""
     }
 

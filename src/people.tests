@@ -40,7 +40,7 @@ test "a second Ann is refused after the first is revoked, and under another name
 // One name begins another, which mustn't matter.
 type Person = ann | ann2 | bo
 
-type Step = enroll(Person) | revoke(Person) | crash(loses_power: Bool)
+type Step = enroll(Person) | reissue(Person) | revoke(Person) | crash(loses_power: Bool)
 
 // Each token that a person was ever given, in order. Only the last can be good.
 data Account { tokens: List<Text>, is_revoked: Bool = false }
@@ -72,6 +72,14 @@ fn Desk.take_step(edit self, step: Step) {
         expect send("sam", "enroll {person.name}") == "err taken"
       } else {
         @accounts[person] = Account { tokens: [issue("enroll {person.name}")] }
+      }
+    }
+    :reissue(person) => {
+      if edit @accounts.get(person) is some(account) {
+        account.tokens.push(issue("reissue {person.name}"))
+        account.is_revoked = false
+      } else {
+        expect send("sam", "reissue {person.name}") == "err no_member"
       }
     }
     :revoke(person) => {

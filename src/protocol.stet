@@ -29,6 +29,7 @@ pub type MemberCommand =
 
 pub type StaffCommand =
   | enroll(name: Name)
+  | reissue(name: Name)
   | revoke(name: Name)
   | place(hold: Hold)
   | move(hold: HoldId, to: Point)
@@ -77,6 +78,7 @@ fn parse_command(verb: Str, edit words: Words) -> Command {
     )
     "climbed" => :member(:climbed(words.climb_id(), words.version()))
     "enroll" => :staff(:enroll(words.name()))
+    "reissue" => :staff(:reissue(words.name()))
     "revoke" => :staff(:revoke(words.name()))
     "place" => :staff(:place(words.hold()))
     "move" => :staff(:move(words.hold_id(), words.point()))

@@ -7,7 +7,8 @@ pub type Rejection =
   | forbidden     // This person may not do that.
   | needs_author  // One of the climb's holds has changed, so only its author may edit it for now.
   | stale         // What the request was based on has changed since.
-  | no_member     // Nobody is enrolled under that name.
+  | taken         // That name has been enrolled before, even if it's since been revoked.
+  | no_member     // Nobody is enrolled under that name. For `reissue`, nobody ever was.
   | no_hold       // There's no such hold on the wall.
   | no_climb      // There's no such climb.
   | no_version    // The climb has no such version.

@@ -310,14 +310,30 @@ pub fn State.act_for(edit self, caller: Caller) {
   }
 }
 
-// If the member is already enrolled, their old token stops working.
+// Takes a name for a newcomer, for good.
 pub fn State.enroll(edit self, name: Name, token: TokenHash) {
+  claim succeeds == (not (old self).is_taken(name) and (old @tokens).size() < max_members)
   claim if succeeds {
     every tried: TokenHash { @admits(:member(name, tried)) == (tried == token) }
   }
 
+  if @names.has(name) { fail Rejection.taken }
+  if @tokens.size() >= max_members { fail Rejection.full }
+  @names.insert(name, ())
+  @tokens.put(name, token)
+}
+
+// Gives a name's owner a new token, even if they were revoked. Their old one stops working.
+pub fn State.reissue(edit self, name: Name, token: TokenHash) {
+  claim succeeds
+    == ((old self).is_taken(name)
+      and ((old self).is_member(name) or (old @tokens).size() < max_members))
+  claim if succeeds {
+    every tried: TokenHash { @admits(:member(name, tried)) == (tried == token) }
+  }
+
+  if not @names.has(name) { fail Rejection.no_member }
   if @tokens.size() >= max_members and not @is_member(name) { fail Rejection.full }
-  @names.put(name, ())
   @tokens.put(name, token)
 }
 

@@ -37,6 +37,14 @@ test "only staff change the wall or the members" {
   expect is_allowed(gym(), actor, state => state.enroll("cy", [0; 32])) == (actor is :staff)
 }
 
+test "a name can't be made free again, even by staff" {
+  var state = State {}
+  state.enroll("cy", [0; 32])
+  expect is_allowed(state, :staff, draft => draft.revoke("cy"))
+  expect not is_allowed(state, :staff, draft => draft.names.remove("cy"))
+  expect not is_allowed(state, :member("cy"), draft => draft.names.put("di", ()))
+}
+
 test "an editor can change a climb's holds, but once one is gone only the author can" {
   var state = gym()
   expect is_allowed(state, :member("bo"), substitute)
@@ -145,11 +153,17 @@ test "there's room for 50,000 members, and then only for a new token or after a 
   var state = State {}
   for i in 0..50_000 { state.enroll("member_{i}", [0; 32]) }
   expect state.enroll("late", [0; 32]) fails :full
+  expect state.enroll("member_7", [1; 32]) fails :taken
+  expect state.reissue("late", [0; 32]) fails :no_member
 
-  state.enroll("member_7", [1; 32])
+  state.reissue("member_7", [1; 32])
   expect state.admits(:member("member_7", [1; 32]))
 
   state.revoke("member_7")
   state.enroll("late", [0; 32])
-  expect state.enroll("member_7", [0; 32]) fails :full
+  expect state.enroll("member_7", [0; 32]) fails :taken
+  expect state.reissue("member_7", [0; 32]) fails :full
+
+  state.revoke("late")
+  state.reissue("member_7", [0; 32])
 }

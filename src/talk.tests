@@ -11,7 +11,7 @@ type Step =
   | connect(member: Member, is_watching: Bool)
   | end(member: Member, ending: Ending)
   | guess(member: Member)  // A stranger tries the member's name.
-  | enroll(member: Member)
+  | reissue(member: Member)
 
 const share = 50
 
@@ -48,9 +48,9 @@ fn Gym.take_step(edit self, step: Step) {
       wait(100ms)
     }
     :guess(member) => expect send(@new_connection(), "member {member.name} guess") == "err denied"
-    :enroll(member) => {
+    :reissue(member) => {
       // Whoever has the old token keeps their connections open, but they don't count any more.
-      @accounts[member] = Account { token: send("sam", "enroll {member.name}").trim_prefix("ok ") }
+      @accounts[member] = Account { token: send("sam", "reissue {member.name}").trim_prefix("ok ") }
 
       // With one place left, the steps that follow often meet the limit.
       for i in 1..share { @take_step(:connect(member, i % 2 == 0)) }
@@ -71,7 +71,11 @@ test "a member gets in exactly while their token has fewer than 50 connections" 
   set_time_limit(120s)
   with_server(() => {
     var gym = Gym {}
-    for member in Member.all { gym.take_step(:enroll(member)) }
+    for member in Member.all {
+      expect send("sam", "enroll {member.name}").starts_with("ok ")
+      gym.take_step(:reissue(member))
+    }
+
     for i, step in steps {
       gym.take_step(step)
       if i % 100 == 99 { gym.expect_all_answered() }  // or they'd be dropped for their silence
