@@ -34,6 +34,7 @@
 - A retired climb can't be brought back. Its versions and ascents can still be read.
 - When a token is revoked or replaced, its connections end at their next request, or at once if they're watching.
 - A revoked member keeps their climbs, invitations and ascents, in case they come back. Meanwhile `revoke` and `invite` give `err no_member` for their name.
+- In data from before names were kept, a revoked name is taken, and can be reissued, if it's still on a climb (even a retired one), an invitation or an ascent. Otherwise it's free. A retired climb's invitations went with it, so they don't count.
 - A name is 1 to 32 of a-z, 0-9 and _. A title is up to 100 bytes, with no control characters.
 - There's room for 5,000 holds, 50,000 members and 10,000 climbs, with up to 500 for one author. A climb has up to 100 holds and 20 editors.
 - Revoked names don't count toward the 50,000. At that limit, `enroll` of a new name and `reissue` of a revoked one get `err full`. A used name still gets `err taken`, and a current member can still have a new token.

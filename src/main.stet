@@ -8,8 +8,10 @@ import system
 import tasks
 import server/config
 import server/listener
+import server/rules
 import server/saved_state
 import server/saved_state_disk
+import server/store
 import ./state { database }
 import ./talk
 
@@ -20,6 +22,15 @@ data Options is cli.Cli {
 // Moving a hold rewrites every climb that uses it in one change, and the quotas let that be all of
 // them.
 const store_options = saved_state.Options { max_change_bytes: 256 << 20 }
+
+// This has to come before any request, which could take a name that's in use.
+fn upgrade_old_data() {
+  if not store.read_state(database.state(), state => state.lacks_names()) { return }
+  database.change(rules.no_caller(), (state, _) => {
+    state.act_for(:staff)
+    state.take_names_in_use()
+  })
+}
 
 fn serve(address: net.Address, staff_tokens: config.Tokens) {
   has_listened = listener.serve(
@@ -38,6 +49,9 @@ fn main() {
   options = cli.read<Options>("wall")
   staff_tokens = config.tokens_from_env("STAFF_TOKENS")
   with saved_state.Store = saved_state_disk.open(database, store_options) {
-    database.upkeep().run(() => serve(options.listen, staff_tokens))
+    database.upkeep().run(() => {
+      upgrade_old_data()
+      serve(options.listen, staff_tokens)
+    })
   }
 }

@@ -1,7 +1,7 @@
 // A name belongs to one person for good. These tests run the real main.
 import tasks
 import server/scenarios { close, kill, power_loss, start, wait }
-import ./scenes { is_closed, join, receive, send, sign_in_staff, with_server }
+import ./scenes { is_closed, join, receive, send, sign_in_staff, with_disk, with_server }
 
 with scenarios
 
@@ -145,6 +145,52 @@ test "whatever fails, a revoked name stays taken, and a new one is taken along w
     if enrolled.strip_prefix("ok ") is some(token) { expect signs_in("bo", token) }
     was_member = send("sam", "revoke bo") == "ok"
     expect (send("sam", "enroll bo") == "err taken") == was_member
+  })
+}
+
+// ## Data from before names were kept
+
+// The built server of that time saved these files, less their spare room. Al set a climb and
+// retired it, Cy set one and invited Bea to it, Di climbed Cy's, and Ed did nothing. Then all but
+// Cy were revoked.
+const old_data: [(Str, [u8])] = embed "../test/old_data/"
+const cys_token = "890239e1a1f9526408d1a7f02c8e17a9"
+
+fn expect_old_names() {
+  for name in ["al", "bea", "cy", "di"] { expect send("sam", "enroll {name}") == "err taken" }
+  expect send("sam", "reissue ed") == "err no_member"
+  expect signs_in("ed", issue("enroll ed"))
+  expect signs_in("cy", cys_token)
+  expect send("sam", "revoke di") == "err no_member"
+  expect signs_in("di", issue("reissue di"))
+}
+
+test "in old data, a revoked name is taken if it's on a climb, an invitation or an ascent" {
+  with_disk(old_data, () => {
+    start([])
+    sign_in_staff("sam")
+    expect_old_names()
+  })
+}
+
+test "a name from old data stays taken once it's no longer on anything" {
+  with_disk(old_data, () => {
+    start([])
+    sign_in_staff("sam")
+    expect send("cy", "member cy {cys_token}") == "ok"
+    expect send("cy", each("uninvite 2 bea", "retire 2")) == "ok"
+    power_loss()
+    restart()
+    expect_old_names()
+  })
+}
+
+test "whatever fails during the first start on old data, its names are taken" {
+  with_disk(old_data, () => {
+    simulate(() => start([]))
+    wait(1m)
+    sign_in_staff("sam")
+    expect_old_names()
   })
 }
 

@@ -1,16 +1,22 @@
 // Helpers for the tests that run the real main.
-import server/scenarios { write_bytes }
+import server/scenarios { start, write_bytes }
 import ./main
 
 pub const staff_token = "0123456789abcdef0123456789abcdef"
 
 // Starts the server, with a member of staff signed in on the connection "sam".
 pub fn with_server(scenario: fn()) {
-  settings = ["--listen", "127.0.0.1:8090", "STAFF_TOKENS=sam:{staff_token}"]
-  scenarios.run(main.main, settings: settings, () => {
+  with_disk([], () => {
+    start([])
     sign_in_staff("sam")
     scenario()
   })
+}
+
+// Runs a scenario on a disk that has these files. The server isn't started yet.
+pub fn with_disk(files: [(Str, [u8])], scenario: fn()) {
+  settings = ["--listen", "127.0.0.1:8090", "STAFF_TOKENS=sam:{staff_token}"]
+  scenarios.run(main.main, autostart: false, settings: settings, files: files, scenario)
 }
 
 // Sends a request on the named connection, which stays open. Returns what arrives, which is empty

@@ -45,6 +45,15 @@ test "a name can't be made free again, even by staff" {
   expect not is_allowed(state, :member("cy"), draft => draft.names.put("di", ()))
 }
 
+test "a member in old data has their name taken, even if it's on nothing else" {
+  var state = State {}
+  state.tokens.put("cy", [0; 32])
+  expect state.lacks_names()
+  state.take_names_in_use()
+  expect not state.lacks_names()
+  expect state.enroll("cy", [1; 32]) fails :taken
+}
+
 test "an editor can change a climb's holds, but once one is gone only the author can" {
   var state = gym()
   expect is_allowed(state, :member("bo"), substitute)
