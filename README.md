@@ -92,6 +92,12 @@ src/rejection.stet explains the words after `err`, which mean that nothing chang
 - A climb's `changed` holds are exactly those that aren't on the wall as they were when they were chosen.
 - Only staff change the wall or the members. A command that writes is carried out in its caller's name, and is refused if their token has been revoked or replaced.
 
+**Names**
+- A name that's taken is never made free. Every name that's on a token, a climb, an invitation or an ascent is taken, and finding the names in old data misses none of those.
+- No command but `reissue` lets a new token into a name that has a climb (even a retired one), an invitation or an ascent.
+- Nobody's token stops working except by a `revoke` or a `reissue` of their name.
+- Enrolling succeeds exactly when the name isn't taken and there's room for a member. Reissuing succeeds exactly when it's taken, and its owner is a member or there's room. After either, only the new token is good for that name.
+
 **Live lists**
 - A viewer who has applied each batch of updates has, whenever one is synced, every hold and climb as it then is, and no others. Each climb has the status for their own span. That holds however far behind they fell, and whatever changed between batches.
 - Each batch brings a viewer who is behind closer to the latest change, and the one that reaches it is synced.
@@ -111,7 +117,7 @@ src/rejection.stet explains the words after `err`, which mean that nothing chang
 ### Where the proofs stop
 They begin at a parsed request from a caller who has signed in, and end before the reply is worded. "Accepted" there leaves out a member who is writing too fast, and a store that fails.
 
-For `move`, `turn`, `remove`, `watch`, `list`, `chain` and `suggest`, it's only tested that the request's own hold, climb and span are the ones handed to the proved code.
+For `move`, `turn`, `remove`, `watch`, `list`, `chain` and `suggest`, it's only tested that the request's own hold, climb and span are the ones handed to the proved code. The same goes for the name in `enroll`, `reissue` and `revoke`, and for the token in the reply.
 
 They take the store's library on trust. What they say of saved data is shown of an empty store and then of each change, so they don't check data that anything else wrote.
 
@@ -124,5 +130,6 @@ A change isn't saved unless each hold and climb that it alters is in the news th
 - Parsing requests, wording the lines, and what `holds`, `list`, `show` and `ascents` put on a page.
 - That the other commands accept a valid request and do as it asks, and that a chain has the fewest moves.
 - That confirmed writes survive a crash.
+- That the names in old data are found before the first request, and that its other names are left free.
 
-src/model.tests compares the server's replies, suggestions and live lists with a plain model, on generated steps. src/main.tests has races, crashes and failing disks, and test/full_wall.stet runs the built server at its limits.
+src/model.tests compares the server's replies, suggestions and live lists with a plain model, on generated steps, and src/people.tests does so for names and tokens. That file and src/main.tests have races, crashes and failing disks, and test/full_wall.stet runs the built server at its limits.
