@@ -186,6 +186,7 @@ test "a name from old data stays taken once it's no longer on anything" {
 }
 
 test "whatever fails during the first start on old data, its names are taken" {
+  set_time_limit(120s)
   with_disk(old_data, () => {
     simulate(() => start([]))
     wait(1m)
