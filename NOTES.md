@@ -5,14 +5,16 @@ None.
 
 ## Rules that must always hold
 1. A climb is listed as reachable for me only if a chain of its holds joins its start to its finish within my span. If there is such a chain, it's listed as reachable.
-2. When a hold is moved, turned or removed, every climb that uses it is rechecked at once, and my live list catches up.
+2. When a hold is moved, turned, removed or restored, every climb that uses it is rechecked at once, and my live list catches up.
 3. My ascent stays with the version that I climbed, and that version never changes.
 4. No substitute goes into my climb without my consent.
 5. Nobody's edit overwrites a change that they haven't seen.
-6. Only staff change the wall.
+6. Only staff change the wall, or see or change the plan.
 7. What the server has confirmed survives a crash.
 8. Enrolling someone never gives them another person's climbs, invitations or ascents, and never signs anyone out.
 9. A name that has been enrolled stays taken, through revocation and crashes.
+10. A commit does exactly what its preview showed, or nothing. No viewer's synced list, saved version or crash ever shows half of one.
+11. Planning changes no real hold, climb or live list.
 
 ## Other rules
 - The author invites a climb's editors. Only the author can edit it while one of its holds is moved, turned or gone.
@@ -22,7 +24,14 @@ None.
 - `set` and `edit` take each hold as it is when they arrive, so one that staff moved a moment before isn't marked as changed. Only `accept` checks.
 - A repeated `place` or `set` may make a duplicate, which can be removed or retired.
 - A hold that's put back exactly as it was chosen no longer counts as changed, though the climb still gets a new version.
-- A removed hold never comes back. Placing it again makes a new hold, which is then suggested as a substitute.
+- A removed hold comes back only by `restore`, with its own id and as it last stood. Placing it again makes a new hold, which is then suggested as a substitute. One that was removed before there was a `restore` can't come back.
+- The gym has one plan, which all staff share. It has only the holds that would end up different, and nobody can choose its new ones until it's committed.
+- A plain command that changes a hold drops all that was planned for that hold. One that changes nothing, such as a move to where the hold is, leaves the plan alone.
+- `plan restore` of a hold that has only been planned gives `err no_hold`. `plan` in front of anything but the five commands on holds gives `err bad`.
+- A commit gives each affected climb one new version, however many of its holds changed.
+- A mark is good until the plan changes, even if it's then changed back, and only while the same climbs are affected, at the same versions. So a climb that's set and then retired doesn't spoil it, and nor does a `plan` or a `discard` that changes nothing.
+- A commit that's both stale and too large gets `err stale`.
+- The plan reserves no room, so plain commands can take the planned wall over 5,000 holds. While it has 5,000 or more, `plan place` gets `err full`, and so does `plan restore` of a hold that it lacks, even to undo a planned removal.
 - Two holds may be at the same point.
 - An edit that keeps a moved or turned hold makes a new version, and so does one that lists the holds in another order. One that changes nothing doesn't.
 - Substitutes come from the 20 holds nearest to where the changed one was, within 75 cm, even if the 21st would be better. Those that add the least to the climb's span come first, both as it now is and, on a tie, with its other changed holds put back. Then come the same kind, the nearest and the least turned.
