@@ -3,7 +3,7 @@ import server/store
 import ./people { Name }
 import ./rejection { Rejection }
 import ./route { Route, Slots, is_replaced }
-import ./wall { HoldId, Slot }
+import ./wall { Changes, HoldId, Slot }
 
 const max_editors = 20
 
@@ -45,22 +45,32 @@ pub fn Climb.changed_holds(self) -> List<Slot> {
   @chosen.filter(slot => not @route.slots.has(slot))
 }
 
-// This is the next version of `was`, in which that one hold is different, and nothing else is.
-pub spec fn Climb.follows(self, was: Climb, changed: Slot) -> Bool {
+// This is the next version of `was`, in which those holds are different, and nothing else is.
+pub spec fn Climb.follows(self, was: Climb, changes: Changes) -> Bool {
   @version == was.version + 1
-    and is_replaced(was.route.slots, changed.id, changed, @route.slots)
+    and @route.slots.size == was.route.slots.size
+    and (every i in 0..was.route.slots.size {
+      slot = was.route.slots[i]
+      @route.slots[i].id == slot.id
+        and @route.slots[i].hold
+          == if changes.get(slot.id) is some(hold) { hold } else { slot.hold }
+    })
     and (@title, @author, @editors, @chosen) == (was.title, was.author, was.editors, was.chosen)
 }
 
-// Rechecks the climb after the staff have changed one of its holds.
-pub fn Climb.follow(edit self, changed: Slot) {
-  claim @follows(old self, changed)
+// Rechecks the climb after the staff have changed some of its holds.
+pub fn Climb.follow(edit self, changes: Changes) {
+  claim @follows(old self, changes)
   claim @route.ids() == (old @route).ids()
   claim every slot in @route.slots {
-    slot == changed or (slot.id != changed.id and (old @route).slots.has(slot))
+    if changes.get(slot.id) is some(hold) {
+      slot.hold == hold
+    } else {
+      (old @route).slots.has(slot)
+    }
   }
 
-  @route = @route.replacing(changed.id, changed)
+  @route = Route(@route.slots.map(slot => slot.after(changes)))
   @version += 1
 }
 

@@ -2,7 +2,7 @@
 import server/store
 import ./reach { Crux, is_chain }
 import ./rejection { Rejection }
-import ./wall { HoldId, Slot, Span }
+import ./wall { Changes, HoldId, Slot, Span }
 
 const max_slots = 100
 
@@ -53,6 +53,10 @@ pub fn Route.has(self, id: HoldId) -> Bool {
   claim result == @includes(id)
 
   @slots.any(slot => slot.id == id)
+}
+
+pub fn Route.is_affected_by(self, changes: Changes) -> Bool {
+  @slots.any(slot => changes.has(slot.id))
 }
 
 // `now` is `was` with `replacement` in the place of the hold `id`, and the rest as they were.

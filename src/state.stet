@@ -6,7 +6,7 @@ import ./news { News, Subject }
 import ./people { Actor, Caller, Name, TokenHash }
 import ./rejection { Rejection }
 import ./route { Route, Slots }
-import ./wall { Hold, HoldId, Slot }
+import ./wall { Changes, Hold, HoldId, Slot }
 
 const max_holds = 5_000
 const max_members = 50_000
@@ -402,31 +402,62 @@ pub fn State.hold(self, id: HoldId) -> Hold { @holds.get(id) else fail Rejection
 
 // Moves or turns a hold, or removes it if `now` is none. Returns the climbs that were affected.
 pub fn State.change_hold(edit self, id: HoldId, now: Hold?) -> List<ClimbId> {
-  claim if succeeds and (old self).mirrors_wall() { @mirrors_wall() }
-  claim if succeeds and (old self).has_true_history() { @has_true_history() }
-  claim @has_versions_of(old self) and @climbs.has_same_origin(old @climbs)
   claim succeeds == ((old @holds).row(id) is not none)
-  claim if succeeds { @holds.row(id) == now }
-  claim every other: HoldId { other == id or @holds.row(other) == (old @holds).row(other) }
-
-  // **Affected climbs.** If the hold really changed, each climb that uses it is listed once, and
-  // has a new version. The other climbs are left alone.
-  spec is_real = now != (old @holds).row(id)
-  claim if succeeds {
-    result.all_distinct(each => each) and every each: ClimbId {
-      spec was = (old @climbs).row(each)
-      if is_real and was is some(climb) and climb.route.includes(id) {
-        result.has(each)
-          and @climbs.row(each) is some(later)
-          and later.follows(climb, Slot { id, hold: now })
-      } else {
-        not result.has(each) and @climbs.row(each) == was
-      }
-    }
-  }
+  claim if succeeds { @has_changed_one(old self, id, now, result) }
 
   if now == @hold(id) { return [] }
-  if now is some(hold) { @holds.put(id, hold) } else { @holds.remove(id) }
+  @change_holds(only(id, now))
+}
+
+fn only(id: HoldId, now: Hold?) -> Changes {
+  var changes = Changes()
+  changes[id] = now
+  changes
+}
+
+// That hold is now as given, and the others are as they were. If it really changed, each climb that
+// uses it is listed once, and has a new version. The other climbs are left alone.
+pub spec fn State.has_changed_one(
+  self,
+  earlier: State,
+  id: HoldId,
+  now: Hold?,
+  affected: [ClimbId],
+) -> Bool {
+  if now == earlier.holds.row(id) {
+    affected.size == 0 and identical(@holds, earlier.holds) and identical(@climbs, earlier.climbs)
+  } else {
+    @has_changed(earlier, only(id, now), affected)
+  }
+}
+
+// Those holds are now as given, and the others are as they were. Each climb that uses any of them
+// is listed once, and has one new version. The other climbs are left alone.
+pub spec fn State.has_changed(self, earlier: State, changes: Changes, affected: [ClimbId]) -> Bool {
+  (every id: HoldId {
+    @holds.row(id) == if changes.get(id) is some(now) { now } else { earlier.holds.row(id) }
+  })
+    and affected.all_distinct(id => id)
+    and every id: ClimbId {
+      was = earlier.climbs.row(id)
+      if was is some(climb) and any slot in climb.route.slots { changes.has(slot.id) } {
+        affected.has(id) and @climbs.row(id) is some(later) and later.follows(climb, changes)
+      } else {
+        not affected.has(id) and @climbs.row(id) == was
+      }
+    }
+}
+
+// Changes some holds all at once. Returns the climbs that were affected.
+fn State.change_holds(edit self, changes: Changes) -> List<ClimbId> {
+  claim if (old self).mirrors_wall() { @mirrors_wall() }
+  claim if (old self).has_true_history() { @has_true_history() }
+  claim @has_versions_of(old self) and @climbs.has_same_origin(old @climbs)
+  claim @has_changed(old self, changes, result)
+
+  for id, now in changes {
+    if now is some(hold) { @holds.put(id, hold) } else { @holds.remove(id) }
+  }
 
   var affected = List<ClimbId>()
   climb_ids = @climbs.all().keys()
@@ -436,7 +467,7 @@ pub fn State.change_hold(edit self, id: HoldId, now: Hold?) -> List<ClimbId> {
       every other: ClimbId {
         if @climbs.row(other) is some(each) {
           every slot in each.route.slots {
-            @is_current(slot) or (slot.id == id and climb_ids[done..].has(other))
+            @is_current(slot) or (changes.has(slot.id) and climb_ids[done..].has(other))
           }
         }
       }
@@ -444,18 +475,18 @@ pub fn State.change_hold(edit self, id: HoldId, now: Hold?) -> List<ClimbId> {
 
     invariant affected.all_distinct(each => each) and every each: ClimbId {
       spec was = (old @climbs).row(each)
-      if climb_ids[..done].has(each) and was is some(earlier) and earlier.route.includes(id) {
-        affected.has(each)
-          and @climbs.row(each) is some(later)
-          and later.follows(earlier, Slot { id, hold: now })
+      if climb_ids[..done].has(each)
+          and was is some(earlier)
+          and earlier.route.is_affected_by(changes) {
+        affected.has(each) and @climbs.row(each) is some(later) and later.follows(earlier, changes)
       } else {
         not affected.has(each) and @climbs.row(each) == was
       }
     }
 
     var climb = @climbs.get(climb_id) else panic("the key was just listed")
-    if not climb.route.has(id) { continue }
-    climb.follow(Slot { id, hold: now })
+    if not climb.route.is_affected_by(changes) { continue }
+    climb.follow(changes)
     @save_climb(climb_id, climb)
     affected.push(climb_id)
   }

@@ -133,6 +133,17 @@ test "a change to a hold has to be announced, and so does the change to its clim
   expect announces_changes(before, after)
 }
 
+test "changing several holds at once gives a climb one new version" {
+  var state = gym()
+  spare = state.set_climb("bo", "Spare", holds([1, 4]))
+  var changes = only(HoldId(2), none)
+  changes[HoldId(3)] = some(Hold { ..jug, point: Point { x: 0, y: 90 } })
+
+  expect state.change_holds(changes) == [ladder]
+  expect state.climb(ladder).version == 2 and state.climb(ladder).route.span_needed() == 90
+  expect state.climb(spare).version == 1
+}
+
 // ## Quotas
 
 test "an author has room for 500 climbs, and retiring one makes more" {

@@ -15,6 +15,13 @@ pub data Hold { kind: Kind, point: Point, angle: Angle }
 // One of a climb's holds, which is none once it has been taken off the wall.
 pub data Slot { id: HoldId, hold: Hold? }
 
+// How some holds are to be, with none for each that's to be taken off the wall.
+pub type Changes = Map<HoldId, Hold?>
+
+pub fn Slot.after(self, changes: Changes) -> Slot {
+  if changes.get(@id) is some(hold) { Slot { id: @id, hold } } else { self }
+}
+
 pub fn Point.squared_distance(self, other: Point) -> Int {
   (@x - other.x) * (@x - other.x) + (@y - other.y) * (@y - other.y)
 }
