@@ -129,11 +129,19 @@ fn run_for_staff(edit state: State, command: StaffCommand) -> Text {
     :move(id, point) => change_hold(edit state, id, Hold { ..state.hold(id), point })
     :turn(id, angle) => change_hold(edit state, id, Hold { ..state.hold(id), angle })
     :remove(id) => change_hold(edit state, id, none)
+    :restore(id) => {
+      affected = state.restore_hold(id)
+      list_affected(state, affected)
+    }
   }
 }
 
 fn change_hold(edit state: State, id: HoldId, now: Hold?) -> Text {
   affected = state.change_hold(id, now)
+  list_affected(state, affected)
+}
+
+fn list_affected(state: State, affected: [ClimbId]) -> Text {
   lines.listing(affected.map(climb => lines.affected(climb, state.climb(climb))))
 }
 

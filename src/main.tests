@@ -49,8 +49,8 @@ test "a member can't do what staff do" {
   with_server(() => {
     _ = join("ann")
     for request in [
-      "place jug 1 2 3", "move 1 2 3", "turn 1 2", "remove 1", "enroll bo", "reissue ann",
-      "revoke ann",
+      "place jug 1 2 3", "move 1 2 3", "turn 1 2", "remove 1", "restore 1", "enroll bo",
+      "reissue ann", "revoke ann",
     ] {
       expect send("ann", request) == "err forbidden"
     }

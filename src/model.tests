@@ -17,6 +17,7 @@ type Step =
   | move(hold: HoldNumber, x: Cell, y: Cell)
   | turn(hold: HoldNumber, turns: QuarterTurns)
   | remove(hold: HoldNumber)
+  | restore(hold: HoldNumber)
   | set(member: Member, first: HoldNumber, count: HoldNumber)
   | invite(member: Member, climb: ClimbNumber, editor: Member)
   | uninvite(member: Member, climb: ClimbNumber, editor: Member)
@@ -48,6 +49,7 @@ data ModelClimb {
 
 data Model {
   wall: Map<Int, ModelHold> = Map(),
+  past_walls: List<Map<Int, ModelHold>> = [],
   holds_placed: Int = 0,
   climbs: List<ModelClimb> = [],
   ascents: Set<(Int, Int, Member)> = Set(),
@@ -157,8 +159,14 @@ fn Model.choose(edit self, number: Int, holds: [Int], accepted: [Int]) -> Int {
 
 fn Model.change_hold(edit self, id: Int, now: ModelHold?) -> Text {
   _ = @hold(id)
+  @past_walls.push(@wall)
   if now is some(hold) { @wall[id] = hold } else { @wall.swap_remove(id) }
   listing(@note_versions())
+}
+
+fn Model.last_stood(self, id: Int) -> ModelHold {
+  sightings = (@past_walls + [@wall]).filter_map(wall => wall.get(id))
+  sightings.last() else fail Refusal { word: "no_hold" }
 }
 
 // ## Substitutes
@@ -253,6 +261,7 @@ fn Model.request(self, step: Step) -> (Text, Text) {
     :move(hold, x, y) => ("sam", "move {hold} {x * cell_size} {y * cell_size}")
     :turn(hold, turns) => ("sam", "turn {hold} {turns * 90}")
     :remove(hold) => ("sam", "remove {hold}")
+    :restore(hold) => ("sam", "restore {hold}")
     :set(member, first, count) => {
       (member.name, "set {commas(@pick(first, count))} t{@climbs.size + 1}")
     }
@@ -300,6 +309,10 @@ fn Model.apply(edit self, step: Step) -> Text {
       @change_hold(id, ModelHold { ..@hold(id), x: x * cell_size, y: y * cell_size })
     :turn(id, turns) => @change_hold(id, ModelHold { ..@hold(id), angle: turns * 90 })
     :remove(id) => @change_hold(id, none)
+    :restore(id) => {
+      @wall[id] = @last_stood(id)
+      listing(@note_versions())
+    }
     :set(author, first, count) => {
       holds = @pick(first, count)
       refuse_if(holds.size < 2, "bad")

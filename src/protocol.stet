@@ -35,6 +35,7 @@ pub type StaffCommand =
   | move(hold: HoldId, to: Point)
   | turn(hold: HoldId, to: Angle)
   | remove(hold: HoldId)
+  | restore(hold: HoldId)
 
 // Parses a connection's first line.
 pub fn parse_sign_in(line: [u8]) -> SignIn? {
@@ -84,6 +85,7 @@ fn parse_command(verb: Str, edit words: Words) -> Command {
     "move" => :staff(:move(words.hold_id(), words.point()))
     "turn" => :staff(:turn(words.hold_id(), words.angle()))
     "remove" => :staff(:remove(words.hold_id()))
+    "restore" => :staff(:restore(words.hold_id()))
     "retire" => :retire(words.climb_id())
     else => fail Rejection.unknown
   }

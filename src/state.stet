@@ -42,6 +42,9 @@ pub type State {
   versions: store.Table<(ClimbId, Version), Snapshot, store.OnDisk> = store.Table(),
   pub readonly ascents: store.Table<AscentKey, Ascent, store.OnDisk> = store.Table(),
 
+  // How each hold stood when it was last removed. It stays here if it's put back.
+  taken_down: store.Table<HoldId, Hold, store.OnDisk> = store.Table(),
+
   // Who the latest change was made for. The rules go by this.
   pub readonly actor: Actor? = none,
 
@@ -71,6 +74,17 @@ pub State is saved_state.Stored {
     only_staff_set_holds = after.holds.all_changes(before.holds, (_, _, _) => is_staff)
     kept_wall = tx.keeps_rule("only staff change the wall", only_staff_set_holds)
     proved require kept_wall
+
+    // **Restoring.** What's kept of a hold is how it stood just before it was removed.
+    removals_are_kept = after.holds.all_changes(before.holds, (id, was, now) => {
+      now is not none or after.taken_down.get(id) == was
+    })
+      and after.taken_down.all_changes(before.taken_down, (id, _, kept) => {
+        kept is not none and kept == before.holds.get(id) and not after.holds.has(id)
+      })
+
+    kept_removals = tx.keeps_rule("a removed hold is kept as it last stood", removals_are_kept)
+    proved require kept_removals
 
     only_staff_enroll = after.tokens.all_changes(before.tokens, (_, _, _) => is_staff)
     kept_members = tx.keeps_rule("only staff enroll and revoke members", only_staff_enroll)
@@ -207,7 +221,7 @@ fn has_same_choices(was: Climb, now: Climb) -> Bool {
 // that's gone, since its id will be higher.
 spec fn State.mirrors_wall(self) -> Bool {
   (every id: HoldId {
-    if @holds.row(id) is not none { Int(id) <= @holds_placed }
+    if @last_stood(id) is not none { Int(id) <= @holds_placed }
   })
     and every id: ClimbId {
       if @climbs.row(id) is some(climb) {
@@ -409,6 +423,27 @@ pub fn State.change_hold(edit self, id: HoldId, now: Hold?) -> List<ClimbId> {
   @change_holds(only(id, now))
 }
 
+pub spec fn State.last_stood(self, id: HoldId) -> Hold? { @holds.row(id) else @taken_down.row(id) }
+
+// Returns the hold as it last stood on the wall, which for one that's there is as it is now.
+fn State.hold_to_restore(self, id: HoldId) -> Hold {
+  @holds.get(id) else @taken_down.get(id) else fail Rejection.no_hold
+}
+
+// Puts a removed hold back. Returns the climbs that were affected.
+pub fn State.restore_hold(edit self, id: HoldId) -> List<ClimbId> {
+  spec has_room = (old @holds).row(id) is not none or (old @holds).size() < 5_000
+  claim succeeds == ((old self).last_stood(id) is not none and has_room)
+  claim if succeeds {
+    @has_changed_one(old self, id, (old self).last_stood(id), result)
+  }
+
+  hold = @hold_to_restore(id)
+  if @holds.has(id) { return [] }
+  if @holds.size() >= max_holds { fail Rejection.full }
+  @change_holds(only(id, hold))
+}
+
 fn only(id: HoldId, now: Hold?) -> Changes {
   var changes = Changes()
   changes[id] = now
@@ -456,7 +491,12 @@ fn State.change_holds(edit self, changes: Changes) -> List<ClimbId> {
   claim @has_changed(old self, changes, result)
 
   for id, now in changes {
-    if now is some(hold) { @holds.put(id, hold) } else { @holds.remove(id) }
+    if now is some(hold) {
+      @holds.put(id, hold)
+    } else if @holds.get(id) is some(was) {
+      @taken_down.put(id, was)
+      @holds.remove(id)
+    }
   }
 
   var affected = List<ClimbId>()

@@ -37,6 +37,17 @@ test "only staff change the wall or the members" {
   expect is_allowed(gym(), actor, state => state.enroll("cy", [0; 32])) == (actor is :staff)
 }
 
+test "a removed hold is kept as it stood, and can't be altered or forgotten" {
+  var state = gym()
+  expect not is_allowed(state, :staff, draft => draft.holds.remove(HoldId(4)))
+  expect not is_allowed(state, :staff, draft => draft.taken_down.put(HoldId(9), jug))
+
+  _ = state.change_hold(HoldId(4), none)
+  turned = Hold { ..jug, angle: 90 }
+  expect not is_allowed(state, :staff, draft => draft.taken_down.put(HoldId(4), turned))
+  expect not is_allowed(state, :staff, draft => draft.taken_down.remove(HoldId(4)))
+}
+
 test "a name can't be made free again, even by staff" {
   var state = State {}
   state.enroll("cy", [0; 32])
@@ -155,6 +166,18 @@ test "an author has room for 500 climbs, and retiring one makes more" {
   state.actor = Actor.member("ann")
   state.retire_climb(ladder)
   expect state.set_climb("ann", "Again", holds([1, 2])) == ClimbId(502)
+}
+
+test "a hold can't come back to a full wall" {
+  var state = gym()
+  _ = state.change_hold(HoldId(4), none)
+  for _ in 3..5_000 { _ = state.place_hold(jug) }
+  expect state.restore_hold(HoldId(4)) fails :full
+  expect state.restore_hold(HoldId(9_999)) fails :no_hold
+  expect state.restore_hold(HoldId(1)) == []
+
+  _ = state.change_hold(HoldId(5), none)
+  expect state.restore_hold(HoldId(4)) == [] and state.hold(HoldId(4)) == jug
 }
 
 test "a climb has room for 100 holds and 20 editors" {

@@ -1,0 +1,82 @@
+// Planning a reset, and putting holds back. These tests run the real main.
+import server/scenarios { close, kill, start }
+import ./scenes { join, receive, send, sign_in_staff, with_disk, with_server }
+
+with scenarios
+
+// Ann has set The Ladder on holds 1 to 3, and Sidestep on 1 and 4, which she has climbed. A viewer
+// is watching. The scenario is given Ann's token.
+fn with_gym(scenario: fn(Text)) {
+  with_server(() => {
+    token = join("ann")
+    for i, hold in ["jug 100 0 0", "crimp 100 120 0", "jug 100 240 0", "crimp 130 120 45"] {
+      expect send("sam", "place {hold}") == "ok {i + 1}"
+    }
+
+    expect send("ann", "set 1,2,3 The Ladder") == "ok 1"
+    expect send("ann", "set 1,4 Sidestep") == "ok 2"
+    expect send("ann", "climbed 2 1") == "ok"
+    watch()
+    scenario(token)
+  })
+}
+
+fn watch() {
+  sign_in_staff("viewer")
+  expect send("viewer", "watch 160").ends_with("* synced")
+}
+
+// Kills the server and starts it again. Everyone comes back on a new connection.
+fn crash(anns_token: Str) {
+  kill()
+  start([])
+  for connection in ["sam", "ann", "viewer"] { close(connection) }
+  sign_in_staff("sam")
+  expect send("ann", "member ann {anns_token}") == "ok"
+  watch()
+}
+
+// Returns a climb's line in the list for a span of 160.
+fn listed(climb: Int) -> Text { send("sam", "list 160 {climb - 1}").lines()[1] }
+
+// ## Holds come back
+
+test "a hold comes back as it last stood, and is no longer changed for those who chose it so" {
+  with_gym(token => {
+    _ = send("sam", "turn 2 90")
+    expect send("ann", "set 2,3 Top Half") == "ok 3"
+    _ = send("sam", "remove 2")
+    crash(token)
+
+    expect send("ann", "restore 2") == "err forbidden"
+    expect send("sam", "restore 2")
+      == "ok 2\naffected 1 version=4 needs=120\naffected 3 version=3 needs=120"
+    expect receive("viewer").starts_with("* hold 2 crimp 100 120 90\n")
+    expect listed(1).contains(" changed=2 ") and listed(3).contains(" changed=- ")
+    expect send("sam", "show 1 3").contains("hold 2 gone")
+  })
+}
+
+test "a hold that's removed twice comes back as it stood the second time" {
+  with_gym(_ => {
+    for request in ["remove 4", "restore 4", "move 4 10 20"] { _ = send("sam", request) }
+    expect send("sam", "restore 4") == "ok 0"
+    for request in ["remove 4", "restore 4"] { _ = send("sam", request) }
+    expect send("sam", "holds").ends_with("hold 4 crimp 10 20 45")
+  })
+}
+
+// The built server from before `restore` saved these files, less their spare room. Holds 1 and 2
+// were placed, and hold 2 was removed.
+const old_wall: [(Str, [u8])] = embed "../test/old_wall/"
+
+test "in old data, only a hold that's removed from now on can come back" {
+  with_disk(old_wall, () => {
+    start([])
+    sign_in_staff("sam")
+    expect send("sam", "restore 2") == "err no_hold"
+    expect send("sam", "remove 1") == "ok 0"
+    expect send("sam", "restore 1") == "ok 0"
+    expect send("sam", "holds") == "ok 1\nhold 1 jug 100 0 0"
+  })
+}

@@ -1,0 +1,2 @@
+
+32097038 5388 14 2 4783
