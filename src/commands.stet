@@ -3,7 +3,7 @@
 import ./climb { ClimbId, Version }
 import ./lines
 import ./people { Actor, Caller, Name, TokenHash }
-import ./protocol { Command, MemberCommand, StaffCommand }
+import ./protocol { Command, MemberCommand, StaffCommand, WallCommand }
 import ./queries
 import ./rejection { Rejection }
 import ./state { AscentKey, State }
@@ -125,6 +125,29 @@ fn run_for_staff(edit state: State, command: StaffCommand) -> Text {
       state.revoke(name)
       "ok"
     }
+    :at_once(on_wall) => change_wall(edit state, on_wall)
+    :plan(on_wall) => change_plan(edit state, on_wall)
+    :discard => {
+      state.discard_plan()
+      "ok"
+    }
+  }
+}
+
+fn change_plan(edit state: State, command: WallCommand) -> Text {
+  match command {
+    :place(hold) => return "ok {state.plan_to_place(hold)}"
+    :move(id, point) => state.plan_to_change(id, Hold { ..state.planned_hold(id), point })
+    :turn(id, angle) => state.plan_to_change(id, Hold { ..state.planned_hold(id), angle })
+    :remove(id) => state.plan_to_change(id, none)
+    :restore(id) => state.plan_to_restore(id)
+  }
+
+  "ok"
+}
+
+fn change_wall(edit state: State, command: WallCommand) -> Text {
+  match command {
     :place(hold) => "ok {state.place_hold(hold)}"
     :move(id, point) => change_hold(edit state, id, Hold { ..state.hold(id), point })
     :turn(id, angle) => change_hold(edit state, id, Hold { ..state.hold(id), angle })

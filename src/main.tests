@@ -49,8 +49,20 @@ test "a member can't do what staff do" {
   with_server(() => {
     _ = join("ann")
     for request in [
-      "place jug 1 2 3", "move 1 2 3", "turn 1 2", "remove 1", "restore 1", "enroll bo",
-      "reissue ann", "revoke ann",
+      "place jug 1 2 3",
+      "move 1 2 3",
+      "turn 1 2",
+      "remove 1",
+      "restore 1",
+      "enroll bo",
+      "reissue ann",
+      "revoke ann",
+      "plan place jug 1 2 3",
+      "plan move 1 2 3",
+      "plan turn 1 2",
+      "plan remove 1",
+      "plan restore 1",
+      "discard",
     ] {
       expect send("ann", request) == "err forbidden"
     }

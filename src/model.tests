@@ -12,12 +12,17 @@ type QuarterTurns = Int where 0 <= it <= 3
 type Shape = jug | crimp
 type Member = ann | bo
 
-type Step =
+type WallStep =
   | place(shape: Shape, x: Cell, y: Cell, turns: QuarterTurns)
   | move(hold: HoldNumber, x: Cell, y: Cell)
   | turn(hold: HoldNumber, turns: QuarterTurns)
   | remove(hold: HoldNumber)
   | restore(hold: HoldNumber)
+
+type Step =
+  | at_once(WallStep)
+  | plan(WallStep)
+  | discard
   | set(member: Member, first: HoldNumber, count: HoldNumber)
   | invite(member: Member, climb: ClimbNumber, editor: Member)
   | uninvite(member: Member, climb: ClimbNumber, editor: Member)
@@ -47,8 +52,10 @@ data ModelClimb {
   history: List<Text> = [],
 }
 
+// The plan is a whole second wall.
 data Model {
   wall: Map<Int, ModelHold> = Map(),
+  planned_wall: Map<Int, ModelHold> = Map(),
   past_walls: List<Map<Int, ModelHold>> = [],
   holds_placed: Int = 0,
   climbs: List<ModelClimb> = [],
@@ -157,16 +164,44 @@ fn Model.choose(edit self, number: Int, holds: [Int], accepted: [Int]) -> Int {
   @climbs[number - 1].history.size
 }
 
-fn Model.change_hold(edit self, id: Int, now: ModelHold?) -> Text {
-  _ = @hold(id)
-  @past_walls.push(@wall)
-  if now is some(hold) { @wall[id] = hold } else { @wall.swap_remove(id) }
-  listing(@note_versions())
-}
-
 fn Model.last_stood(self, id: Int) -> ModelHold {
   sightings = (@past_walls + [@wall]).filter_map(wall => wall.get(id))
   sightings.last() else fail Refusal { word: "no_hold" }
+}
+
+// Returns the hold that a step is about, and how the step would leave it on `wall`.
+fn Model.outcome(edit self, step: WallStep, wall: Map<Int, ModelHold>) -> (Int, ModelHold?) {
+  if step is :move(id, _, _) | :turn(id, _) | :remove(id) { refuse_if(not wall.has(id), "no_hold") }
+  match step {
+    :place(shape, x, y, turns) => {
+      @holds_placed += 1
+      (@holds_placed, ModelHold { shape, x: x * cell_size, y: y * cell_size, angle: turns * 90 })
+    }
+    :move(id, x, y) => (id, ModelHold { ..wall[id], x: x * cell_size, y: y * cell_size })
+    :turn(id, turns) => (id, ModelHold { ..wall[id], angle: turns * 90 })
+    :remove(id) => (id, none)
+    :restore(id) => (id, @last_stood(id))
+  }
+}
+
+fn put(edit wall: Map<Int, ModelHold>, id: Int, now: ModelHold?) {
+  if now is some(hold) { wall[id] = hold } else { wall.swap_remove(id) }
+}
+
+fn Model.change_wall(edit self, step: WallStep) -> Text {
+  (id, now) = @outcome(step, @wall)
+  if now != @wall.get(id) { put(edit @planned_wall, id, now) }
+  @past_walls.push(@wall)
+  put(edit @wall, id, now)
+  if step is :place(_, _, _, _) { "ok {id}" } else { listing(@note_versions()) }
+}
+
+// ## Resets
+
+fn Model.change_plan(edit self, step: WallStep) -> Text {
+  (id, now) = @outcome(step, @planned_wall)
+  put(edit @planned_wall, id, now)
+  if step is :place(_, _, _, _) { "ok {id}" } else { "ok" }
 }
 
 // ## Substitutes
@@ -252,16 +287,22 @@ fn Model.seen(self, number: Int, is_late: Bool) -> Int {
   (@climbs.get(number - 1)?.history.size else 1) - if is_late { 1 } else { 0 }
 }
 
+fn WallStep.request(self) -> Text {
+  match self {
+    :place(shape, x, y, turns) => "place {shape.name} {x * cell_size} {y * cell_size} {turns * 90}"
+    :move(hold, x, y) => "move {hold} {x * cell_size} {y * cell_size}"
+    :turn(hold, turns) => "turn {hold} {turns * 90}"
+    :remove(hold) => "remove {hold}"
+    :restore(hold) => "restore {hold}"
+  }
+}
+
 // Returns who sends the step's request, and what it is.
 fn Model.request(self, step: Step) -> (Text, Text) {
   match step {
-    :place(shape, x, y, turns) => {
-      ("sam", "place {shape.name} {x * cell_size} {y * cell_size} {turns * 90}")
-    }
-    :move(hold, x, y) => ("sam", "move {hold} {x * cell_size} {y * cell_size}")
-    :turn(hold, turns) => ("sam", "turn {hold} {turns * 90}")
-    :remove(hold) => ("sam", "remove {hold}")
-    :restore(hold) => ("sam", "restore {hold}")
+    :at_once(on_wall) => ("sam", on_wall.request())
+    :plan(on_wall) => ("sam", "plan {on_wall.request()}")
+    :discard => ("sam", "discard")
     :set(member, first, count) => {
       (member.name, "set {commas(@pick(first, count))} t{@climbs.size + 1}")
     }
@@ -294,24 +335,11 @@ fn Model.revise(edit self, member: Member, number: Int, is_late: Bool, holds: [I
 // Takes the step on the model, and returns the reply that it should get.
 fn Model.apply(edit self, step: Step) -> Text {
   match step {
-    :place(shape, x, y, turns) => {
-      @holds_placed += 1
-      @wall[@holds_placed] = ModelHold {
-        shape,
-        x: x * cell_size,
-        y: y * cell_size,
-        angle: turns * 90,
-      }
-
-      "ok {@holds_placed}"
-    }
-    :move(id, x, y) =>
-      @change_hold(id, ModelHold { ..@hold(id), x: x * cell_size, y: y * cell_size })
-    :turn(id, turns) => @change_hold(id, ModelHold { ..@hold(id), angle: turns * 90 })
-    :remove(id) => @change_hold(id, none)
-    :restore(id) => {
-      @wall[id] = @last_stood(id)
-      listing(@note_versions())
+    :at_once(on_wall) => @change_wall(on_wall)
+    :plan(on_wall) => @change_plan(on_wall)
+    :discard => {
+      @planned_wall = @wall
+      "ok"
     }
     :set(author, first, count) => {
       holds = @pick(first, count)
@@ -370,7 +398,7 @@ fn Model.take_step(edit self, step: Step) {
 // Sets up the same wall and climbs on the server and in a model.
 fn open_gym() -> Model {
   var model = Model {}
-  for y in 1..=5 { model.take_step(:place(:jug, 0, y, 0)) }
+  for y in 1..=5 { model.take_step(:at_once(:place(:jug, 0, y, 0))) }
   for i, author in Member.all {
     _ = join(author.name)
     model.take_step(:set(author, i + 1, 3))

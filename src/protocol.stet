@@ -31,6 +31,11 @@ pub type StaffCommand =
   | enroll(name: Name)
   | reissue(name: Name)
   | revoke(name: Name)
+  | at_once(WallCommand)
+  | plan(WallCommand)
+  | discard
+
+pub type WallCommand =
   | place(hold: Hold)
   | move(hold: HoldId, to: Point)
   | turn(hold: HoldId, to: Angle)
@@ -81,13 +86,24 @@ fn parse_command(verb: Str, edit words: Words) -> Command {
     "enroll" => :staff(:enroll(words.name()))
     "reissue" => :staff(:reissue(words.name()))
     "revoke" => :staff(:revoke(words.name()))
-    "place" => :staff(:place(words.hold()))
-    "move" => :staff(:move(words.hold_id(), words.point()))
-    "turn" => :staff(:turn(words.hold_id(), words.angle()))
-    "remove" => :staff(:remove(words.hold_id()))
-    "restore" => :staff(:restore(words.hold_id()))
+    "plan" => {
+      planned = words.word()
+      :staff(:plan(parse_wall_command(planned, edit words) else fail Rejection.bad))
+    }
+    "discard" => :staff(:discard)
     "retire" => :retire(words.climb_id())
-    else => fail Rejection.unknown
+    else => :staff(:at_once(parse_wall_command(verb, edit words) else fail Rejection.unknown))
+  }
+}
+
+fn parse_wall_command(verb: Str, edit words: Words) -> WallCommand? {
+  match verb {
+    "place" => :place(words.hold())
+    "move" => :move(words.hold_id(), words.point())
+    "turn" => :turn(words.hold_id(), words.angle())
+    "remove" => :remove(words.hold_id())
+    "restore" => :restore(words.hold_id())
+    else => none
   }
 }
 

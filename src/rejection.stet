@@ -9,7 +9,7 @@ pub type Rejection =
   | stale         // What the request was based on has changed since.
   | taken         // That name has been enrolled before, even if it's since been revoked.
   | no_member     // Nobody is enrolled under that name. For `reissue`, nobody ever was.
-  | no_hold       // There's no such hold on the wall. For `restore`, there's none to put back.
+  | no_hold       // The wall, or the planned one, has no such hold, or there's none to restore.
   | no_climb      // There's no such climb.
   | no_version    // The climb has no such version.
   | broken        // That version has no start or no finish, so nobody can have climbed it.

@@ -66,6 +66,57 @@ test "a hold that's removed twice comes back as it stood the second time" {
   })
 }
 
+// ## The plan
+
+fn plan(requests: [Str]) {
+  for request in requests { expect send("sam", "plan {request}") == "ok" }
+}
+
+test "the plan shows in no listing, and nobody can choose its new holds" {
+  with_gym(_ => {
+    _ = send("sam", "turn 4 90")
+    _ = receive("viewer")
+    requests = ["holds", "list 160", "chain 1 120", "suggest 2", "show 1 1", "show 1 2"]
+    before = requests.map(request => send("ann", request))
+
+    plan(["remove 2", "move 3 100 300"])
+    expect send("sam", "plan place crimp 130 120 45") == "ok 5"
+    expect requests.map(request => send("ann", request)) == before
+    expect receive("viewer") == ""
+    for request in ["set 1,5 Soon", "edit 1 1 1,5,3", "accept 2 2 4 5 crimp 130 120 45"] {
+      expect send("ann", request) == "err no_hold"
+    }
+  })
+}
+
+test "the plan survives a crash, and a discarded hold's id isn't given again" {
+  with_gym(token => {
+    plan(["remove 2"])
+    expect send("sam", "plan place jug 0 0 0") == "ok 5"
+    crash(token)
+    expect send("sam", "plan turn 2 90") == "err no_hold"
+    plan(["turn 5 90"])
+
+    expect send("sam", "discard") == "ok"
+    crash(token)
+    plan(["turn 2 90"])
+    expect send("sam", "plan turn 5 0") == "err no_hold"
+    expect send("sam", "place jug 0 0 0") == "ok 6"
+  })
+}
+
+test "only a command on a hold can be planned" {
+  with_gym(_ => {
+    for rest in [
+      "", "enroll bo", "plan remove 1", "discard", "remove", "remove 1 2", "turn 1 360",
+    ] {
+      expect send("sam", "plan {rest}") == "err bad"
+    }
+  })
+}
+
+// ## Old data
+
 // The built server from before `restore` saved these files, less their spare room. Holds 1 and 2
 // were placed, and hold 2 was removed.
 const old_wall: [(Str, [u8])] = embed "../test/old_wall/"

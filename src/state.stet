@@ -1,4 +1,6 @@
 // The stored data, and the rules that every change to it has to follow.
+part plan
+
 import server/saved_state
 import server/store
 import ./climb { Climb, ClimbId, Title, Version }
@@ -34,6 +36,9 @@ pub type State {
   pub readonly holds: store.Table<HoldId, Hold> = store.Table(),
   pub readonly climbs: store.Table<ClimbId, Climb, store.InMemory, ClimbIndexes> = store.Table(),
   tokens: store.Table<Name, TokenHash> = store.Table(),
+
+  // How each hold that's to change will be after the next reset, or none if it's to be removed.
+  pub readonly plan: store.Table<HoldId, Hold?> = store.Table(),
 
   pub readonly news: News = News(),
 
@@ -74,6 +79,10 @@ pub State is saved_state.Stored {
     only_staff_set_holds = after.holds.all_changes(before.holds, (_, _, _) => is_staff)
     kept_wall = tx.keeps_rule("only staff change the wall", only_staff_set_holds)
     proved require kept_wall
+
+    only_staff_plan = after.plan.all_changes(before.plan, (_, _, _) => is_staff)
+    kept_plan = tx.keeps_rule("only staff change the plan", only_staff_plan)
+    proved require kept_plan
 
     // **Restoring.** What's kept of a hold is how it stood just before it was removed.
     removals_are_kept = after.holds.all_changes(before.holds, (id, was, now) => {
@@ -221,7 +230,7 @@ fn has_same_choices(was: Climb, now: Climb) -> Bool {
 // that's gone, since its id will be higher.
 spec fn State.mirrors_wall(self) -> Bool {
   (every id: HoldId {
-    if @last_stood(id) is not none { Int(id) <= @holds_placed }
+    if @last_stood(id) is not none or @plan.row(id) is not none { Int(id) <= @holds_placed }
   })
     and every id: ClimbId {
       if @climbs.row(id) is some(climb) {
@@ -483,7 +492,8 @@ pub spec fn State.has_changed(self, earlier: State, changes: Changes, affected: 
     }
 }
 
-// Changes some holds all at once. Returns the climbs that were affected.
+// Changes some holds all at once, and drops them from the plan. Returns the climbs that were
+// affected.
 fn State.change_holds(edit self, changes: Changes) -> List<ClimbId> {
   claim if (old self).mirrors_wall() { @mirrors_wall() }
   claim if (old self).has_true_history() { @has_true_history() }
@@ -491,6 +501,7 @@ fn State.change_holds(edit self, changes: Changes) -> List<ClimbId> {
   claim @has_changed(old self, changes, result)
 
   for id, now in changes {
+    @plan.remove(id)
     if now is some(hold) {
       @holds.put(id, hold)
     } else if @holds.get(id) is some(was) {

@@ -30,8 +30,10 @@ fn substitute(edit state: State) {
   state.update_climb(ladder, climb => climb.revise("ann", climb.version, route))
 }
 
-test "only staff change the wall or the members" {
+test "only staff change the wall, the plan or the members" {
   actor = each(Actor.staff, Actor.member("ann"))
+  expect is_allowed(gym(), actor, state => state.plan_to_change(HoldId(2), none))
+    == (actor is :staff)
   expect is_allowed(gym(), actor, state => { _ = state.change_hold(HoldId(2), none) })
     == (actor is :staff)
   expect is_allowed(gym(), actor, state => state.enroll("cy", [0; 32])) == (actor is :staff)
@@ -178,6 +180,22 @@ test "a hold can't come back to a full wall" {
 
   _ = state.change_hold(HoldId(5), none)
   expect state.restore_hold(HoldId(4)) == [] and state.hold(HoldId(4)) == jug
+}
+
+test "a full planned wall takes no more holds, even to undo a planned removal" {
+  var state = gym()
+  for _ in 4..5_000 { _ = state.place_hold(jug) }
+  state.plan_to_change(HoldId(1), none)
+  expect state.plan_to_place(jug) == HoldId(5_001)
+  expect state.plan_to_place(jug) fails :full
+  expect state.plan_to_restore(HoldId(1)) fails :full
+  expect state.plan_to_restore(HoldId(5_001)) fails :no_hold
+
+  state.plan_to_change(HoldId(2), Hold { ..jug, angle: 90 })
+  state.plan_to_restore(HoldId(2))
+  state.plan_to_change(HoldId(5_001), none)
+  state.plan_to_restore(HoldId(1))
+  expect state.plan.size() == 0
 }
 
 test "a climb has room for 100 holds and 20 editors" {
