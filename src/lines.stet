@@ -1,6 +1,7 @@
 // Words the lines that clients are sent.
 import ./climb { Climb, ClimbId, Version }
 import ./feed { Batch, Update }
+import ./preview { Preview }
 import ./route { Status }
 import ./state { Ascent, AscentKey, Snapshot }
 import ./substitutes { Suggestion }
@@ -53,7 +54,21 @@ fn update(pushed: Update) -> Text {
 
 // Tells the staff what their change to a hold did to a climb.
 pub fn affected(id: ClimbId, rechecked: Climb) -> Text {
-  "affected {id} version={rechecked.version} needs={span_or_dash(rechecked.route.span_needed())}"
+  outcome(id, rechecked.version, rechecked.route.span_needed())
+}
+
+fn outcome(id: ClimbId, version: Version, needs: Span?) -> Text {
+  "affected {id} version={version} needs={span_or_dash(needs)}"
+}
+
+pub fn preview(shown: Preview) -> List<Text> {
+  heading: Text = "plan {shown.basis.mark()}"
+  holds = shown.basis.holds.map(((id, planned)) => hold(id, planned))
+  climbs = shown.effects.map(each => {
+    "{outcome(each.climb, each.version, each.needs)} was={span_or_dash(each.was)}"
+  })
+
+  [heading] + holds + climbs
 }
 
 // The words between the first and the last are the arguments of `accept`.

@@ -63,6 +63,7 @@ test "a member can't do what staff do" {
       "plan remove 1",
       "plan restore 1",
       "discard",
+      "preview",
     ] {
       expect send("ann", request) == "err forbidden"
     }

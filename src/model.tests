@@ -1,7 +1,7 @@
 // Runs generated steps on the real server and on a plain model, which calls none of its code. Each
 // reply has to be the model's, and so does the list of a viewer who has only been pushed changes.
 import server/scenarios
-import ./scenes { join, receive, send, with_server }
+import ./scenes { join, preview, receive, send, with_server }
 
 // With so few of everything, steps often meet on the same hold or climb. The gym opens with five
 // holds and two climbs, so the last of each number is of one that may not exist yet.
@@ -202,6 +202,26 @@ fn Model.change_plan(edit self, step: WallStep) -> Text {
   (id, now) = @outcome(step, @planned_wall)
   put(edit @planned_wall, id, now)
   if step is :place(_, _, _, _) { "ok {id}" } else { "ok" }
+}
+
+fn Model.planned_ids(self) -> List<Int> {
+  List.filled_by(@holds_placed, i => i + 1).filter(id => @planned_wall.get(id) != @wall.get(id))
+}
+
+// Returns the lines that follow a preview's mark, by trying the plan on a copy of the gym.
+fn Model.preview_lines(self) -> List<Text> {
+  var later = Model { ..self, wall: @planned_wall }
+  climbs = later.note_versions().map(line => {
+    number = line.words().get(1)?.to_int() else panic("it begins with the climb")
+    "{line} was={or_dash(needs(@look_up(@climbs[number - 1].holds)))}"
+  })
+
+  @planned_ids().map(id => later.hold_line(id)) + climbs
+}
+
+fn Model.expect_preview(self) {
+  heading: Text = "plan MARK"
+  expect preview().1 == listing([heading] + @preview_lines())
 }
 
 // ## Substitutes
@@ -475,6 +495,7 @@ test "the server agrees with a plain model" (rounds: List<Round>) with scenarios
     var viewers = [Viewer.watching("short", cell_size), Viewer.watching("tall", 3 * cell_size)]
     for round in rounds {
       model.take_step(round.step)
+      model.expect_preview()
       model.expect_suggestions()
       if round.suggestion is some((number, choice)) { model.take_suggestion(number, choice) }
       for edit viewer in viewers { model.expect_list(edit viewer) }

@@ -16,6 +16,7 @@ pub type Query =
   | suggest(climb: ClimbId)
   | show(climb: ClimbId, version: Version)
   | ascents(climb: ClimbId, after: (Version, Name)?)
+  | preview
 
 pub type Command = staff(StaffCommand) | member(MemberCommand) | retire(climb: ClimbId)
 
@@ -66,6 +67,7 @@ pub fn parse(line: [u8]) -> Request {
       climb = words.climb_id()
       :query(:ascents(climb, if words.is_empty() { none } else { (words.version(), words.name()) }))
     }
+    "preview" => :query(:preview)
     verb => :command(parse_command(verb, edit words))
   }
 

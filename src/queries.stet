@@ -1,6 +1,8 @@
 // The commands that only read. Each returns its reply.
 import ./climb { Climb }
 import ./lines
+import ./people { Caller }
+import ./preview
 import ./protocol { Query }
 import ./rejection { Rejection }
 import ./route { Route }
@@ -9,7 +11,9 @@ import ./substitutes { Suggestion }
 
 const page_size = 200
 
-pub fn run(state: State, query: Query) -> Text {
+pub fn run(state: State, caller: Caller, query: Query) -> Text {
+  claim if query is :preview { succeeds == (caller is :staff) }
+
   match query {
     :holds => lines.listing(state.holds.all().map(row => lines.hold(row.key(), row.value())))
     :list(span, after) => {
@@ -35,6 +39,10 @@ pub fn run(state: State, query: Query) -> Text {
       last_seen: AscentKey? = after.map(((version, climber)) => (id, version, climber))
       page = state.ascents.all().under(id).after(last_seen).limit(page_size)
       lines.listing(page.map(row => lines.ascent(row.key(), row.value())))
+    }
+    :preview => {
+      if caller is not :staff { fail Rejection.forbidden }
+      lines.listing(lines.preview(preview.of(state)))
     }
   }
 }

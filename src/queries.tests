@@ -13,7 +13,7 @@ fn gym_with_climbs(count: Int) -> State {
 
 // Returns the first few words of each line of a listing.
 fn page(state: State, query: Query, words: Size) -> List<Text> {
-  reply = run(state, query)
+  reply = run(state, :staff, query)
   expect reply.lines()[0] == "ok {reply.lines().size - 1}"
   reply.lines()[1..].map(line => line.words().list()[..words].join(" "))
 }

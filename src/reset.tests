@@ -1,6 +1,6 @@
 // Planning a reset, and putting holds back. These tests run the real main.
 import server/scenarios { close, kill, start }
-import ./scenes { join, receive, send, sign_in_staff, with_disk, with_server }
+import ./scenes { join, preview, receive, send, sign_in_staff, with_disk, with_server }
 
 with scenarios
 
@@ -115,6 +115,50 @@ test "only a command on a hold can be planned" {
   })
 }
 
+// ## The preview
+
+test "a preview lists the planned holds and then their climbs, by id, and changes nothing" {
+  with_gym(_ => {
+    _ = send("sam", "remove 4")
+    _ = receive("viewer")
+    plan(["restore 4", "turn 4 10", "remove 3", "turn 1 5", "move 1 100 20"])
+    expect preview().1 == """
+      ok 6
+      plan MARK
+      hold 1 jug 100 20 5
+      hold 3 gone
+      hold 4 crimp 130 120 10
+      affected 1 version=2 needs=- was=120
+      affected 2 version=3 needs=105 was=-
+      """
+    expect preview() == preview()
+    expect receive("viewer") == ""
+  })
+}
+
+test "a plain command drops a hold from the plan only if it changes the hold" {
+  with_gym(_ => {
+    plan(["remove 4"])
+    before = preview()
+    for request in ["move 4 130 120", "turn 4 45", "restore 4"] {
+      expect send("sam", request) == "ok 0"
+    }
+
+    expect preview() == before
+    _ = send("sam", each("move 4 0 0", "turn 4 0", "remove 4"))
+    expect preview().1 == "ok 1\nplan MARK"
+  })
+}
+
+test "restoring a hold at once drops what was planned for it" {
+  with_gym(_ => {
+    _ = send("sam", "remove 4")
+    plan(["restore 4", "move 4 0 0"])
+    expect send("sam", "restore 4") == "ok 1\naffected 2 version=3 needs=124"
+    expect preview().1 == "ok 1\nplan MARK"
+  })
+}
+
 // ## Old data
 
 // The built server from before `restore` saved these files, less their spare room. Holds 1 and 2
@@ -125,6 +169,7 @@ test "in old data, only a hold that's removed from now on can come back" {
   with_disk(old_wall, () => {
     start([])
     sign_in_staff("sam")
+    expect preview().1 == "ok 1\nplan MARK"
     expect send("sam", "restore 2") == "err no_hold"
     expect send("sam", "remove 1") == "ok 0"
     expect send("sam", "restore 1") == "ok 0"

@@ -40,3 +40,10 @@ pub fn receive(connection: Str) -> Text {
 }
 
 pub fn is_closed(connection: Str) -> Bool { write_bytes(connection, "", 1s).is_closed() }
+
+// Asks for a preview. Returns its mark, and the reply with the word MARK in its place.
+pub fn preview(connection: Str = "sam") -> (Text, Text) {
+  reply = send(connection, "preview")
+  ["plan", mark] = reply.lines()[1].words().list() else panic("preview gave {reply}")
+  (mark, reply.replace("\nplan {mark}", "\nplan MARK"))
+}

@@ -39,6 +39,7 @@ pub type State {
 
   // How each hold that's to change will be after the next reset, or none if it's to be removed.
   pub readonly plan: store.Table<HoldId, Hold?> = store.Table(),
+  pub readonly plan_revision: Size = 0,  // This goes up whenever the plan changes.
 
   pub readonly news: News = News(),
 
@@ -70,6 +71,9 @@ pub State is saved_state.Stored {
     holds = changed_keys(before.holds, after.holds).map(id => Subject.hold(id))
     climbs = changed_keys(before.climbs, after.climbs).map(id => Subject.climb(id))
     after.news.announce_all(holds + climbs)
+
+    is_same_plan = after.plan.all_changes(before.plan, (_, _, _) => false)
+    if not is_same_plan { after.plan_revision += 1 }
   }
 
   // This runs after every change, and nothing is saved if a rule is broken.

@@ -159,7 +159,7 @@ fn respond(caller: Caller, line: [u8], edit live: Feed?) -> Text {
       live = none
       "ok"
     }
-    :query(query) => read_as(caller, state => queries.run(state, query))
+    :query(query) => read_as(caller, state => queries.run(state, caller, query))
     :command(command) => {
       if caller is :member(name, _) and not rate.spend(member_writes, name, 1) {
         fail Rejection.busy
