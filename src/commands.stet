@@ -3,6 +3,7 @@
 import ./climb { ClimbId, Version }
 import ./lines
 import ./people { Actor, Caller, Name, TokenHash }
+import ./preview
 import ./protocol { Command, MemberCommand, StaffCommand, WallCommand }
 import ./queries
 import ./rejection { Rejection }
@@ -130,6 +131,11 @@ fn run_for_staff(edit state: State, command: StaffCommand) -> Text {
     :discard => {
       state.discard_plan()
       "ok"
+    }
+    :commit(mark) => {
+      if mark != preview.basis_of(state).mark() { fail Rejection.stale }
+      affected = state.commit_plan()
+      list_affected(state, affected)
     }
   }
 }

@@ -64,6 +64,7 @@ test "a member can't do what staff do" {
       "plan restore 1",
       "discard",
       "preview",
+      "commit now",
     ] {
       expect send("ann", request) == "err forbidden"
     }

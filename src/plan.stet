@@ -48,3 +48,9 @@ fn State.set_planned(edit self, id: HoldId, planned: Hold?) {
 }
 
 pub fn State.discard_plan(edit self) { @plan.clear() }
+
+// Makes the whole plan real, which empties it. Returns the climbs that were affected.
+pub fn State.commit_plan(edit self) -> List<ClimbId> {
+  if @planned_size() > max_holds { fail Rejection.full }
+  @change_holds(@plan.all().to_map())
+}

@@ -35,6 +35,7 @@ pub type StaffCommand =
   | at_once(WallCommand)
   | plan(WallCommand)
   | discard
+  | commit(mark: Text)
 
 pub type WallCommand =
   | place(hold: Hold)
@@ -93,6 +94,7 @@ fn parse_command(verb: Str, edit words: Words) -> Command {
       :staff(:plan(parse_wall_command(planned, edit words) else fail Rejection.bad))
     }
     "discard" => :staff(:discard)
+    "commit" => :staff(:commit(words.word()))
     "retire" => :retire(words.climb_id())
     else => :staff(:at_once(parse_wall_command(verb, edit words) else fail Rejection.unknown))
   }
