@@ -1,5 +1,6 @@
 // Planning a reset, and putting holds back. These tests run the real main.
-import server/scenarios { close, kill, start }
+import tasks
+import server/scenarios { close, kill, start, wait }
 import ./scenes { join, preview, receive, send, sign_in_staff, with_disk, with_server }
 
 with scenarios
@@ -298,6 +299,144 @@ test "neither the plan, a commit nor a restore takes the wall over 5,000 holds" 
     expect commit(new_mark()) == "ok 0"
     expect send("sam", "holds").starts_with("ok 5000\n")
     expect send("sam", "restore 1") == "err full"
+  })
+}
+
+// ## Marks
+
+test "a mark stays good through whatever leaves the plan and its climbs' versions alone" {
+  with_gym(token => {
+    _ = join("bo")
+    plan(["move 2 100 100"])
+    mark = new_mark()
+
+    for request in [
+      "invite 1 bo", "uninvite 1 bo", "climbed 1 1", "edit 1 1 1,2,3", "edit 2 1 1,4,3",
+      "set 3,4 Other", "retire 2",
+    ] {
+      expect send("ann", request).starts_with("ok")
+    }
+
+    for request in [
+      "place jug 0 0 0",
+      "turn 4 0",
+      "remove 4",
+      "restore 4",
+      "move 2 100 120",
+      "plan turn 2 0",
+      "plan move 2 100 100",
+      "plan restore 1",
+      "revoke bo",
+    ] {
+      expect send("sam", request).starts_with("ok")
+    }
+
+    expect commit("guess") == "err stale"
+    crash(token)
+    expect commit(mark) == "ok 1\naffected 1 version=2 needs=140"
+  })
+}
+
+test "a mark is stale once the plan or an affected climb changes, and the plan is kept" {
+  with_gym(_ => {
+    plan(["move 2 100 100"])
+    mark = new_mark()
+    (sender, requests) = each(
+      ("ann", "retire 1"),
+      ("ann", "edit 1 1 1,4,3"),
+      ("ann", "edit 1 1 1,2,4,3"),
+      ("ann", "edit 2 1 1,2,4"),
+      ("ann", "set 2,4 Other"),
+      ("sam", "turn 3 1"),
+      ("sam", "plan turn 4 1"),
+      ("sam", "plan place jug 0 0 0"),
+      ("sam", "plan turn 2 1\nplan turn 2 0"),
+    )
+    expect not send(sender, requests).contains("err")
+
+    before = (preview(), send("sam", "holds"))
+    expect commit(mark) == "err stale"
+    expect (preview(), send("sam", "holds")) == before
+  })
+}
+
+// ## Races and failures
+
+test "when two setters commit at once, the reset happens once" {
+  with_gym(_ => {
+    plan(["move 2 100 100"])
+    mark = new_mark()
+    sign_in_staff("setter")
+    (sam, setter) = simulate(only: [], () => {
+      tasks.all(() => commit(mark), () => send("setter", "commit {mark}"))
+    })
+
+    expect [sam, setter].sorted() == ["err stale", "ok 1\naffected 1 version=2 needs=140"]
+  })
+}
+
+test "a commit that meets another setter's plan and a new climb does what it showed, or nothing" {
+  with_gym(_ => {
+    plan(["remove 2"])
+    mark = new_mark()
+    sign_in_staff("setter")
+    (committed, planned, set) = simulate(only: [], () => {
+      tasks.all(
+        () => commit(mark),
+        () => send("setter", "plan remove 4"),
+        () => send("ann", "set 2,3 Top Half"),
+      )
+    })
+
+    expect (committed, set) is ("ok 1\naffected 1 version=2 needs=240", "err no_hold")
+      | ("err stale", "ok 3")
+    expect planned == "ok" and preview().1.contains("hold 4 gone")
+    expect send("sam", "holds").contains("hold 4 ")
+  })
+}
+
+test "a viewer isn't synced partway through a commit that takes several batches" {
+  with_gym(_ => {
+    for id in 5..255 { expect send("sam", "plan place jug 1 2 3") == "ok {id}" }
+    plan(["remove 1"])
+    expect commit(new_mark()).starts_with("ok 2\n")
+
+    pushed = receive("viewer")
+    expect pushed.lines().size == 251 + 2 + 1
+    expect pushed.count("* synced") == 1 and pushed.ends_with("* synced")
+  })
+}
+
+// This runs many times, with a crash, a power loss or a failing disk at each write in turn.
+test "whatever fails, a reset is made whole or is still all in the plan" {
+  set_time_limit(120s)
+  with_gym(_ => {
+    plan(["remove 2", "move 1 100 40"])
+    expect send("sam", "plan place pinch 100 150 0") == "ok 5"
+    (before, holds_before) = (preview(), send("sam", "holds"))
+
+    committed = simulate(() => commit(before.0))
+    wait(1m)  // A write whose connection was reset may still be on its way to a slow disk.
+    close("sam")
+    sign_in_staff("sam")
+
+    if send("sam", "holds") == holds_before {
+      expect not committed.starts_with("ok")
+      expect preview() == before
+      for climb in 1..=2 { expect send("sam", "show {climb} 2") == "err no_version" }
+    } else {
+      expect send("sam", "holds") == """
+        ok 4
+        hold 1 jug 100 40 0
+        hold 3 jug 100 240 0
+        hold 4 crimp 130 120 45
+        hold 5 pinch 100 150 0
+        """
+      expect preview().1 == "ok 1\nplan MARK"
+      expect listed(1).contains(" version=2 needs=200 ")
+      expect listed(2).contains(" version=2 needs=86 ")
+      expect send("sam", "show 1 2").contains("hold 1 jug 100 40 0\nhold 2 gone\n")
+    }
   })
 }
 
