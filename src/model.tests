@@ -56,6 +56,7 @@ data ModelClimb {
 data Model {
   wall: Map<Int, ModelHold> = Map(),
   planned_wall: Map<Int, ModelHold> = Map(),
+  plan_changes: Int = 0,
   past_walls: List<Map<Int, ModelHold>> = [],
   holds_placed: Int = 0,
   climbs: List<ModelClimb> = [],
@@ -208,6 +209,10 @@ fn Model.planned_ids(self) -> List<Int> {
   List.filled_by(@holds_placed, i => i + 1).filter(id => @planned_wall.get(id) != @wall.get(id))
 }
 
+fn Model.plan(self) -> List<(Int, ModelHold?)> {
+  @planned_ids().map(id => (id, @planned_wall.get(id)))
+}
+
 // Returns the lines that follow a preview's mark, by trying the plan on a copy of the gym.
 fn Model.preview_lines(self) -> List<Text> {
   var later = Model { ..self, wall: @planned_wall }
@@ -217,6 +222,19 @@ fn Model.preview_lines(self) -> List<Text> {
   })
 
   @planned_ids().map(id => later.hold_line(id)) + climbs
+}
+
+// Commits with a mark that was given when the gym was as in `previewed`.
+fn Model.commit(edit self, mark: Str, previewed: Model) {
+  reply = send("sam", "commit {mark}")
+  if @plan_changes != previewed.plan_changes or @preview_lines() != previewed.preview_lines() {
+    expect reply == "err stale"
+    return
+  }
+
+  @past_walls.push(@wall)
+  @wall = @planned_wall
+  expect reply == listing(@note_versions())
 }
 
 fn Model.expect_preview(self) {
@@ -411,7 +429,9 @@ fn Model.apply(edit self, step: Step) -> Text {
 
 fn Model.take_step(edit self, step: Step) {
   (sender, request) = @request(step)
+  plan = @plan()
   expected = @apply(step) catch refusal { "err {refusal.word}" }
+  if @plan() != plan { @plan_changes += 1 }
   expect send(sender, request) == expected
 }
 
@@ -503,6 +523,29 @@ test "the server agrees with a plain model" (rounds: List<Round>) with scenarios
 
     var latecomer = Viewer.watching("late", 2 * cell_size)
     model.expect_list(edit latecomer)
+    for number in 1..=model.climbs.size { model.expect_history(number) }
+  })
+}
+
+// Staff plan and preview, the gym goes on, and then they commit. An author may then mend a climb.
+data Reset { planned: [WallStep; 3], meanwhile: [Step?; 3], suggestion: (ClimbNumber, Cell)? }
+
+test "resets agree with the plain model" (resets: List<Reset>) with scenarios {
+  set_time_limit(120s)
+  with_server(() => {
+    var model = open_gym(), viewer = Viewer.watching("viewer", 2 * cell_size)
+    for reset in resets {
+      for step in reset.planned { model.take_step(:plan(step)) }
+      model.expect_preview()
+      (mark, previewed) = (preview().0, copy model)
+
+      for step in reset.meanwhile.filter_map(each => each) { model.take_step(step) }
+      model.commit(mark, previewed)
+      model.expect_preview()
+      if reset.suggestion is some((number, choice)) { model.take_suggestion(number, choice) }
+      model.expect_list(edit viewer)
+    }
+
     for number in 1..=model.climbs.size { model.expect_history(number) }
   })
 }
