@@ -6,102 +6,12 @@ import exec
 import net
 import settings
 import tasks
-import server/listener
+import ./support/gym {
+  Client, climb_count, connect, expect_count, fill_wall, hold_count, staff_token, start_server,
+  timed,
+}
 
-const staff_token: Literal = "0123456789abcdef0123456789abcdef"
-const hold_count = 5_000
-const climb_count = 10_000
-const author_count = 20
 const viewer_count = 10
-
-unique type Client { socket: net.Conn, connection: listener.Connection }
-
-fn connect(port: net.Port, sign_in: Str) -> Client {
-  socket = net.connect("127.0.0.1", port)
-  connection = listener.wrap_outgoing(socket.id(), 2m)
-  var client = Client { socket, connection }
-  _ = client.ask(sign_in)
-  client
-}
-
-fn Client.line(edit self) -> Text { @connection.read_line(4_096).utf8_lossy() }
-
-// Returns what follows the reply's "ok".
-fn Client.ask(edit self, request: Str) -> Text {
-  @connection.send("{request}\n")
-  reply = @line()
-  (reply.strip_prefix("ok") else panic("{request} gave {reply}")).trim()
-}
-
-fn Client.ask_for_lines(edit self, request: Str) -> List<Text> {
-  count = @ask(request).to_int() else panic("{request} gave no listing")
-  var lines = List<Text>()
-  for _ in 0..count { lines.push(@line()) }
-  lines
-}
-
-// Reads pushes until the list is synced, and counts those that contain `text`.
-fn Client.count_pushes(edit self, text: Str) -> Int {
-  var count = 0
-  loop {
-    line = @line()
-    if line == "* synced" { return count }
-    if line.contains(text) { count += 1 }
-  }
-}
-
-fn expect_count(what: Str, found: Int, expected: Int) {
-  if found != expected { panic("{what}: found {found}, and expected {expected}") }
-}
-
-fn timed<E>(what: Str, work: fn() fails E) {
-  began = Clock.monotonic()
-  work()
-  Console.print("{what}: {(Clock.monotonic() - began).ms()} ms")
-}
-
-fn start_server(port: net.Port) -> exec.Child {
-  program = Env.get("PROGRAM") else panic("PROGRAM isn't set")
-  command = exec.any_program(program, ["--listen", "127.0.0.1:{port}"])
-  start = exec.Start {
-    output: :pipe,
-    error: :inherit,
-    settings: [exec.EnvVar { name: "STAFF_TOKENS", value: "sam:{staff_token}" }],
-  }
-
-  :started(server) = exec.start(command, start) else panic("the server didn't start")
-  if Exec.stream(server, :output)?.next() is none { panic("the server didn't start") }
-  server
-}
-
-// Hold 1, and then 99 that are spread over the wall, none of them among the last hundred.
-fn spread_holds(seed: Int) -> Text {
-  "1," + List.filled_by(99, i => "{2 + (seed + i * 47) % (hold_count - 101)}").join(",")
-}
-
-fn fill_wall(edit staff: Client, port: net.Port) {
-  for i in 0..hold_count { _ = staff.ask("place jug {i % 100 * 10} {i / 100 * 10} 0") }
-
-  var authors = List<Client>()
-  for i in 0..author_count {
-    authors.push(connect(port, "member m{i} {staff.ask("enroll m{i}")}"))
-  }
-
-  top_row = List.filled_by(100, i => "{hold_count - i}").join(",")
-  _ = authors[0].ask("set {top_row} Traverse")
-  share = climb_count / author_count
-  tasks.each(edit authors, (i, author) => {
-    for seed in max(i * share, 1)..(i + 1) * share {
-      _ = author.ask("set {spread_holds(seed)} {"t".repeat(100)}")
-    }
-  })
-
-  var latecomer = connect(port, "member late {staff.ask("enroll late")}")
-  latecomer.connection.send("set 1,2 One too many\n")
-  if latecomer.line() != "err full" { panic("there was room for another climb") }
-  staff.connection.send("place jug 0 0 0\n")
-  if staff.line() != "err full" { panic("there was room for another hold") }
-}
 
 fn move_shared_hold(edit staff: Client, port: net.Port) {
   var viewers = List<Client>()

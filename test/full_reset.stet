@@ -1,0 +1,38 @@
+// Changes every hold of the largest wall in one reset, on the built server. It prints how long that
+// takes, to compare with the move in full_wall.stet.
+import exec
+import settings
+import ./support/gym {
+  Client, climb_count, connect, expect_count, fill_wall, hold_count, staff_token, start_server,
+  timed,
+}
+
+// Plans to turn every hold. Returns a preview's mark, and what it says that the commit will reply.
+fn plan_reset(edit staff: Client) -> (Text, List<Text>) {
+  for id in 1..=hold_count { _ = staff.ask("plan turn {id} 180") }
+
+  var shown = List<Text>()
+  timed("preview a change to every hold", () => { shown = staff.ask_for_lines("preview") })
+  expect_count("previewed lines", shown.size, 1 + hold_count + climb_count)
+  (shown[0].trim_prefix("plan "), shown[1 + hold_count..].map(line => line.cut_last(' ').0 + ""))
+}
+
+fn main() {
+  port = settings.port("PORT") else panic("PORT isn't set")
+  server = start_server(port)
+  var staff = connect(port, "staff {staff_token}")
+  fill_wall(edit staff, port)
+  (mark, previewed) = plan_reset(edit staff)
+
+  _ = exec.stop(server, :kill, 10s)
+  restarted = start_server(port)
+  var after = connect(port, "staff {staff_token}")
+  timed("commit it after a restart", () => {
+    if after.ask_for_lines("commit {mark}") != previewed { panic("it wasn't as previewed") }
+  })
+
+  turned = after.ask_for_lines("holds").count(line => line.ends_with(" 180"))
+  expect_count("turned holds", turned, hold_count)
+  expect_count("new versions", previewed.count(line => line.contains(" version=2 ")), climb_count)
+  if exec.stop(restarted, :term, 20s) is not :exited(0) { panic("the server didn't stop cleanly") }
+}
