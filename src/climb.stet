@@ -2,7 +2,7 @@
 import server/store
 import ./people { Name }
 import ./rejection { Rejection }
-import ./route { Route, Slots, is_replaced }
+import ./route { Route, Slots, is_changed, is_replaced }
 import ./wall { Changes, HoldId, Slot }
 
 const max_editors = 20
@@ -48,13 +48,7 @@ pub fn Climb.changed_holds(self) -> List<Slot> {
 // This is the next version of `was`, in which those holds are different, and nothing else is.
 pub spec fn Climb.follows(self, was: Climb, changes: Changes) -> Bool {
   @version == was.version + 1
-    and @route.slots.size == was.route.slots.size
-    and (every i in 0..was.route.slots.size {
-      slot = was.route.slots[i]
-      @route.slots[i].id == slot.id
-        and @route.slots[i].hold
-          == if changes.get(slot.id) is some(hold) { hold } else { slot.hold }
-    })
+    and is_changed(was.route.slots, changes, @route.slots)
     and (@title, @author, @editors, @chosen) == (was.title, was.author, was.editors, was.chosen)
 }
 

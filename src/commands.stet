@@ -19,6 +19,8 @@ pub fn run(edit state: State, caller: Caller, command: Command, now: Moment) -> 
     }
   }
 
+  claim if succeeds { state.stays_valid(old state) }
+
   // **Names.** Whoever is let in with a new token has nobody's climbs, invitations or ascents,
   // unless staff asked to reissue that very name.
   claim if succeeds and (old state).has_all_names() {
@@ -93,6 +95,28 @@ pub fn run(edit state: State, caller: Caller, command: Command, now: Moment) -> 
     }
   }
 
+  // **Planning.** It changes no hold, climb, version or news.
+  claim if command is :staff(:plan(_) | :discard) { state.has_only_planned(old state) }
+
+  // **Commits.** One goes through exactly when staff give the mark that a preview would now show,
+  // and there's room. The wall is then as it was planned.
+  claim if command is :staff(:commit(mark)) {
+    succeeds
+        == (caller is :staff
+          and mark == preview.basis_of(old state).mark()
+          and (old state).planned_size() <= 5_000)
+      and if succeeds {
+        every id: HoldId { state.holds.row(id) == (old state).as_planned(id) }
+      }
+  }
+
+  // Each climb that uses a hold of the plan gets one new version, and the others are left alone.
+  claim if succeeds and command is :staff(:commit(_)) {
+    any affected: List<ClimbId> {
+      state.has_changed(old state, (old state).planned_changes(), affected)
+    }
+  }
+
   state.act_for(caller)
   match command {
     :staff(for_staff) => run_for_staff(edit state, for_staff)
@@ -110,6 +134,8 @@ spec fn chooses_holds(command: Command, id: ClimbId, version: Version) -> Bool {
 }
 
 fn run_for_staff(edit state: State, command: StaffCommand) -> Text {
+  claim if succeeds { state.stays_valid(old state) }
+
   if state.actor is not some(:staff) { fail Rejection.forbidden }
   match command {
     :enroll(name) => {
@@ -141,6 +167,8 @@ fn run_for_staff(edit state: State, command: StaffCommand) -> Text {
 }
 
 fn change_plan(edit state: State, command: WallCommand) -> Text {
+  claim if succeeds { state.stays_valid(old state) }
+
   match command {
     :place(hold) => return "ok {state.plan_to_place(hold)}"
     :move(id, point) => state.plan_to_change(id, Hold { ..state.planned_hold(id), point })
@@ -153,6 +181,8 @@ fn change_plan(edit state: State, command: WallCommand) -> Text {
 }
 
 fn change_wall(edit state: State, command: WallCommand) -> Text {
+  claim if succeeds { state.stays_valid(old state) }
+
   match command {
     :place(hold) => "ok {state.place_hold(hold)}"
     :move(id, point) => change_hold(edit state, id, Hold { ..state.hold(id), point })

@@ -59,6 +59,14 @@ pub fn Route.is_affected_by(self, changes: Changes) -> Bool {
   @slots.any(slot => changes.has(slot.id))
 }
 
+// `now` is `was` with those changes made, and its other holds as they were.
+pub spec fn is_changed(was: [Slot], changes: Changes, now: [Slot]) -> Bool {
+  now.size == was.size and every i in 0..was.size {
+    now[i].id == was[i].id
+      and now[i].hold == if changes.get(was[i].id) is some(hold) { hold } else { was[i].hold }
+  }
+}
+
 // `now` is `was` with `replacement` in the place of the hold `id`, and the rest as they were.
 pub spec fn is_replaced(was: [Slot], id: HoldId, replacement: Slot, now: [Slot]) -> Bool {
   now.size == was.size and every i in 0..was.size {

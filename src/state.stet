@@ -249,7 +249,7 @@ spec fn State.is_current(self, slot: Slot) -> Bool {
 
 // Every climb is as it was saved under its version. No later version is saved yet, and nor is one
 // of a climb that's still to be set, so a new version always finds its place free.
-spec fn State.has_true_history(self) -> Bool {
+pub spec fn State.has_true_history(self) -> Bool {
   (every id: ClimbId {
     if @climbs.row(id) is some(climb) {
       @versions.row((id, climb.version)) is some(saved) and saved.depicts(climb)
@@ -293,6 +293,13 @@ pub spec fn State.follows(self, earlier: State) -> Bool {
     and every id: ClimbId {
       @climbs.row(id) == earlier.climbs.row(id) or @news.stamp_of(:climb(id)) > earlier.news.latest
     }
+}
+
+// `State.rules` asks for these. Claiming them of each command splits its proof into smaller ones.
+pub spec fn State.stays_valid(self, earlier: State) -> Bool {
+  (if earlier.mirrors_wall() { @mirrors_wall() })
+    and (if earlier.has_true_history() { @has_true_history() })
+    and if earlier.has_all_names() { @has_all_names() }
 }
 
 pub proof fn new_state_is_valid() {
@@ -429,6 +436,7 @@ pub fn State.hold(self, id: HoldId) -> Hold { @holds.get(id) else fail Rejection
 
 // Moves or turns a hold, or removes it if `now` is none. Returns the climbs that were affected.
 pub fn State.change_hold(edit self, id: HoldId, now: Hold?) -> List<ClimbId> {
+  claim if succeeds { @stays_valid(old self) }
   claim succeeds == ((old @holds).row(id) is not none)
   claim if succeeds { @has_changed_one(old self, id, now, result) }
 
@@ -445,6 +453,7 @@ fn State.hold_to_restore(self, id: HoldId) -> Hold {
 
 // Puts a removed hold back. Returns the climbs that were affected.
 pub fn State.restore_hold(edit self, id: HoldId) -> List<ClimbId> {
+  claim if succeeds { @stays_valid(old self) }
   spec has_room = (old @holds).row(id) is not none or (old @holds).size() < 5_000
   claim succeeds == ((old self).last_stood(id) is not none and has_room)
   claim if succeeds {
@@ -473,52 +482,45 @@ pub spec fn State.has_changed_one(
   affected: [ClimbId],
 ) -> Bool {
   if now == earlier.holds.row(id) {
-    affected.size == 0 and identical(@holds, earlier.holds) and identical(@climbs, earlier.climbs)
+    affected.size == 0 and identical(self, earlier)
   } else {
     @has_changed(earlier, only(id, now), affected)
   }
 }
 
-// Those holds are now as given, and the others are as they were. Each climb that uses any of them
-// is listed once, and has one new version. The other climbs are left alone.
+// Those holds are now as given and out of the plan, and the others are as they were. Each climb
+// that uses any of them is listed once, and has one new version. The other climbs are left alone.
 pub spec fn State.has_changed(self, earlier: State, changes: Changes, affected: [ClimbId]) -> Bool {
-  (every id: HoldId {
-    @holds.row(id) == if changes.get(id) is some(now) { now } else { earlier.holds.row(id) }
-  })
-    and affected.all_distinct(id => id)
-    and every id: ClimbId {
-      was = earlier.climbs.row(id)
-      if was is some(climb) and any slot in climb.route.slots { changes.has(slot.id) } {
-        affected.has(id) and @climbs.row(id) is some(later) and later.follows(climb, changes)
-      } else {
-        not affected.has(id) and @climbs.row(id) == was
-      }
+  @has_set_all(earlier, changes) and affected.all_distinct(id => id) and every id: ClimbId {
+    was = earlier.climbs.row(id)
+    if was is some(climb) and any slot in climb.route.slots { changes.has(slot.id) } {
+      affected.has(id) and @climbs.row(id) is some(later) and later.follows(climb, changes)
+    } else {
+      not affected.has(id) and @climbs.row(id) == was
     }
+  }
 }
 
 // Changes some holds all at once, and drops them from the plan. Returns the climbs that were
 // affected.
 fn State.change_holds(edit self, changes: Changes) -> List<ClimbId> {
-  claim if (old self).mirrors_wall() { @mirrors_wall() }
+  spec are_known = every id: HoldId {
+    if changes.has(id) { Int(id) <= old @holds_placed }
+  }
+
+  claim if (old self).mirrors_wall() and are_known { @mirrors_wall() }
   claim if (old self).has_true_history() { @has_true_history() }
+  claim if (old self).has_all_names() { @has_all_names() }
   claim @has_versions_of(old self) and @climbs.has_same_origin(old @climbs)
   claim @has_changed(old self, changes, result)
 
-  for id, now in changes {
-    @plan.remove(id)
-    if now is some(hold) {
-      @holds.put(id, hold)
-    } else if @holds.get(id) is some(was) {
-      @taken_down.put(id, was)
-      @holds.remove(id)
-    }
-  }
+  @set_holds(changes)
 
   var affected = List<ClimbId>()
   climb_ids = @climbs.all().keys()
   for done, climb_id in climb_ids {
     invariant @has_versions_of(old self) and @climbs.has_same_origin(old @climbs)
-    invariant if (old self).mirrors_wall() {
+    invariant if (old self).mirrors_wall() and are_known {
       every other: ClimbId {
         if @climbs.row(other) is some(each) {
           every slot in each.route.slots {
@@ -547,6 +549,53 @@ fn State.change_holds(edit self, changes: Changes) -> List<ClimbId> {
   }
 
   affected
+}
+
+// This leaves the climbs out of step, until they're rechecked.
+fn State.set_holds(edit self, changes: Changes) {
+  claim @has_set_all(old self, changes)
+
+  for id, now in changes {
+    invariant every each: HoldId {
+      if changes.get(each) is some(set) and not _rest.has(each) {
+        @has_set(old self, each, set)
+      } else {
+        @has_left_alone(old self, each)
+      }
+    }
+
+    @plan.remove(id)
+    if now is some(hold) {
+      @holds.put(id, hold)
+    } else if @holds.get(id) is some(was) {
+      @taken_down.put(id, was)
+      @holds.remove(id)
+    }
+  }
+}
+
+spec fn State.has_set_all(self, earlier: State, changes: Changes) -> Bool {
+  @holds.has_same_origin(earlier.holds)
+    and @plan.has_same_origin(earlier.plan)
+    and @taken_down.has_same_origin(earlier.taken_down)
+    and every id: HoldId {
+      if changes.get(id) is some(now) {
+        @has_set(earlier, id, now)
+      } else {
+        @has_left_alone(earlier, id)
+      }
+    }
+}
+
+spec fn State.has_set(self, earlier: State, id: HoldId, now: Hold?) -> Bool {
+  kept = if now is none { earlier.last_stood(id) } else { earlier.taken_down.row(id) }
+  @holds.row(id) == now and @plan.row(id) is none and @taken_down.row(id) == kept
+}
+
+spec fn State.has_left_alone(self, earlier: State, id: HoldId) -> Bool {
+  @holds.row(id) == earlier.holds.row(id)
+    and @plan.row(id) == earlier.plan.row(id)
+    and @taken_down.row(id) == earlier.taken_down.row(id)
 }
 
 // ## Climbs
@@ -606,7 +655,7 @@ fn State.save_climb(edit self, id: ClimbId, take climb: Climb) {
 
 // ## History
 
-spec fn State.has_versions_of(self, earlier: State) -> Bool {
+pub spec fn State.has_versions_of(self, earlier: State) -> Bool {
   every key: (ClimbId, Version) {
     if earlier.versions.row(key) is some(snapshot) { @versions.row(key) == snapshot }
   }
