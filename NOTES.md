@@ -29,7 +29,7 @@ None.
 - A plain command that changes a hold drops all that was planned for that hold. One that changes nothing, such as a move to where the hold is, leaves the plan alone.
 - `plan restore` of a hold that has only been planned gives `err no_hold`. `plan` in front of anything but the five commands on holds gives `err bad`.
 - A commit gives each affected climb one new version, however many of its holds changed.
-- A mark is good until the plan changes, even if it's then changed back, and only while the same climbs are affected, at the same versions. So a climb that's set and then retired doesn't spoil it, and nor does a `plan` or a `discard` that changes nothing.
+- A mark is good until the plan changes, even if it's then changed back, and only while the same climbs are affected, at the same versions. So an affected climb that's set and then retired doesn't spoil it, and nor does a `plan` or a `discard` that changes nothing.
 - A commit that's both stale and too large gets `err stale`.
 - The plan reserves no room, so plain commands can take the planned wall over 5,000 holds. While it has 5,000 or more, `plan place` gets `err full`, and so does `plan restore` of a hold that it lacks, even to undo a planned removal.
 - Two holds may be at the same point.
@@ -50,4 +50,4 @@ None.
 - A member may send 2,000 writes at once, and 2,000 more a day. Past that they get `err busy`. Rejected writes count, and a restart gives the allowance back.
 - A member's token may have 50 connections open at once. Signing in on another gets `err busy`. Staff have no such limit.
 - A client has 30 seconds to begin signing in, and 30 to finish any line. It's dropped after 30 minutes of silence unless it's watching, or if it reads nothing for a minute while the server waits to send.
-- Other writes wait while a hold's climbs are rechecked. That takes 3 to 4 seconds if all 10,000 use the hold and have 100 holds each.
+- Other writes wait while a hold's climbs are rechecked. That takes 3 to 4 seconds if all 10,000 use the hold and have 100 holds each. Committing a change to every hold of that wall takes 2 to 5 seconds, and previewing it up to 2.

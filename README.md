@@ -1,6 +1,6 @@
 # Shared Climbing Wall Map
 
-A TCP server that mirrors a gym's wall of holds and the climbs that members invent on it. When staff move, turn or remove a hold, it rechecks every climb that uses the hold, and offers the author substitutes. Each viewer gets a live list for their own arm span.
+A TCP server that mirrors a gym's wall of holds and the climbs that members invent on it. When staff move, turn or remove a hold, it rechecks every climb that uses the hold, and offers the author substitutes. Staff can also plan a whole reset, see what it would do, and commit it in one step. Each viewer gets a live list for their own arm span.
 
     stet build
     export STAFF_TOKENS=sam:$(od -An -N16 -tx1 /dev/urandom | tr -d ' ')
@@ -8,7 +8,7 @@ A TCP server that mirrors a gym's wall of holds and the climbs that members inve
 
 STAFF_TOKENS is `name:token` pairs with commas between them, and DATA is the folder to save in. Connections aren't encrypted, so use a network that you trust or a TLS proxy. For a wall with 10,000 climbs of 100 holds, allow 1 GB of memory. With much less, changing a hold that they all use drops the connection and changes nothing.
 
-The first start on data from before `reissue` reads the whole history before it listens, to find the names that are taken. That adds a few seconds for a million ascents. An earlier build won't start on the data afterward, so take a backup first.
+The first start on data from before `reissue` reads the whole history before it listens, to find the names that are taken. That adds a few seconds for a million ascents. An earlier build won't start on the data afterward, so take a backup first. Nor will a build from before `plan` start on data that this one has opened.
 
 ## An example
 Here are two connections, such as `nc 127.0.0.1 7000` makes. Sam is staff, and Ann is a member.
@@ -60,7 +60,11 @@ Lengths are whole centimeters, with X and Y from 0 to 10,000, and an ANGLE is 0 
 | | `reissue NAME` | A new token for a member who has lost their tablet, or was revoked and has come back. It replaces any that they had |
 | | `revoke NAME` | |
 | | `place KIND X Y ANGLE` | The hold's id |
-| | `move HOLD X Y`, `turn HOLD ANGLE`, `remove HOLD` | A listing of the affected climbs |
+| | `move HOLD X Y`, `turn HOLD ANGLE`, `remove HOLD`, `restore HOLD` | A listing of the affected climbs |
+| | `plan`, and then any of those five | The hold's id, for `plan place` |
+| | `discard` | |
+| | `preview` | A listing of the mark, the plan's holds and the climbs that use them |
+| | `commit MARK` | A listing of the affected climbs |
 | Members | `set HOLDS TITLE` | The climb's id. It's at version 1 |
 | | `climbed CLIMB VERSION` | |
 | Author and editors | `edit CLIMB VERSION HOLDS` | The version now. VERSION is the one that you were looking at |
@@ -79,7 +83,31 @@ A climb is `reachable`, `too_far` for this span, or `broken` if its start or fin
 
 `watch` pushes every hold and climb, and then each one that changes, with `* hold ID gone` or `* climb ID gone` for one that goes. At each `* synced`, what you have is the wall as it was at one moment. A slow viewer skips to the latest. Clear your list when a new `watch` gets its `ok`.
 
+`restore` puts a removed hold back, with its own id and just as it last stood. A climb that chose it that way no longer counts it as changed, so washing holds needs nothing from the authors.
+
 src/rejection.stet explains the words after `err`, which mean that nothing changed. There are two more: `too_long` for a line over 4,096 bytes, and `down` if the store failed. Those two, `unknown` and `denied` close the connection, and so does `busy` at sign-in. After `err down` or no reply, a write may or may not have been saved, or may still be waiting its turn. So wait a while, and look, before you repeat a `place` or a `set`.
+
+## Planning a reset
+The gym has one plan, which all staff share and which survives crashes. `plan` in front of a command does it to the wall as planned, and nobody sees that but in a `preview`. `plan restore` goes by the real wall, so it also undoes a planned move, turn or removal. `discard` empties the plan. On the example's wall, before hold 2 was removed:
+
+    sam> plan remove 2
+         ok
+    sam> plan move 3 100 300
+         ok
+    sam> plan place pinch 100 150 0
+         ok 5
+    sam> preview
+         ok 5
+         plan MARK
+         hold 2 gone
+         hold 3 jug 100 300 0
+         hold 5 pinch 100 150 0
+         affected 1 version=2 needs=300 was=120
+    sam> commit MARK
+         ok 1
+         affected 1 version=2 needs=300
+
+`version` and `needs` are what the climb would have, `was` is the span that it needs now, and `-` means broken. `commit` gives `err stale`, and keeps the plan, if the plan or the affected climbs have changed since that preview. Then preview again. Plain commands still act at once, and one that changes a hold drops it from the plan.
 
 ## What's proved
 **Reach**
@@ -88,9 +116,17 @@ src/rejection.stet explains the words after `err`, which mean that nothing chang
 
 **Changes to the wall**
 - After every change, each climb has its holds just as they are on the wall.
-- When a hold is moved, turned or removed, the affected climbs are exactly those that use it. Each gets one new version, and the other climbs are left alone.
+- When a hold is moved, turned, removed or restored, the affected climbs are exactly those that use it. Each gets one new version, and the other climbs are left alone. If the hold changed, it's dropped from the plan, and the rest of the plan stays.
+- What's kept of a removed hold is how it stood just before. Restoring puts it back that way, and succeeds exactly when it's on the wall already, or was kept and there's room.
 - A climb's `changed` holds are exactly those that aren't on the wall as they were when they were chosen.
-- Only staff change the wall or the members. A command that writes is carried out in its caller's name, and is refused if their token has been revoked or replaced.
+- Only staff change the wall, the plan or the members. A command that writes is carried out in its caller's name, and is refused if their token has been revoked or replaced.
+
+**Resets**
+- `plan` and `discard` change no hold, climb, version or ascent. Only staff get a preview.
+- A planned command that succeeds changes one hold of the planned wall, and no other.
+- `commit` goes through exactly when staff send it with the mark that a preview would now give, and the planned wall is counted at 5,000 holds or fewer. The counting is only tested.
+- The wall is then as it was planned, and the plan is empty. Each climb that uses a hold of the plan has one new version, and the others are left alone.
+- However long ago a preview was made, if the plan and its climbs' ids and versions are the same, a commit changes just the holds and climbs that it showed, to what it showed. The mark is 128 bits of a SHA-256 of those. That it changes when they do, and survives everything else, is only tested.
 
 **Names**
 - A name that's taken is never made free. Every name that's on a token, a climb, an invitation or an ascent is taken, and finding the names in old data misses none of those.
@@ -117,7 +153,7 @@ src/rejection.stet explains the words after `err`, which mean that nothing chang
 ### Where the proofs stop
 They begin at a parsed request from a caller who has signed in, and end before the reply is worded. "Accepted" there leaves out a member who is writing too fast, and a store that fails.
 
-For `move`, `turn`, `remove`, `watch`, `list`, `chain` and `suggest`, it's only tested that the request's own hold, climb and span are the ones handed to the proved code. The same goes for the name in `enroll`, `reissue` and `revoke`, and for the token in the reply.
+For `move`, `turn`, `remove`, `restore`, `plan`, `watch`, `list`, `chain` and `suggest`, it's only tested that the request's own hold, climb and span are the ones handed to the proved code. The same goes for the name in `enroll`, `reissue` and `revoke`, and for the token in the reply.
 
 They take the store's library on trust. What they say of saved data is shown of an empty store and then of each change, so they don't check data that anything else wrote.
 
@@ -129,7 +165,8 @@ A change isn't saved unless each hold and climb that it alters is in the news th
 - That tokens aren't saved or logged, and that no reply to others depends on one.
 - Parsing requests, wording the lines, and what `holds`, `list`, `show` and `ascents` put on a page.
 - That the other commands accept a valid request and do as it asks, and that a chain has the fewest moves.
-- That confirmed writes survive a crash.
+- That confirmed writes survive a crash, and that no crash leaves half of a commit.
+- That the plan has only the holds that would end up different, that `discard` empties it, that a planned id isn't given again, and that no other listing shows the plan.
 - That the names in old data are found before the first request, and that its other names are left free.
 
-src/model.tests compares the server's replies, suggestions and live lists with a plain model, on generated steps, and src/people.tests does so for names and tokens. That file and src/main.tests have races, crashes and failing disks, and test/full_wall.stet runs the built server at its limits.
+src/model.tests compares the server's replies, suggestions, previews and live lists with a plain model, on generated steps, and src/people.tests does so for names and tokens. That file, src/main.tests and src/reset.tests have races, crashes and failing disks, and the scripts in test/ run the built server at its limits.
