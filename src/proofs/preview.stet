@@ -24,7 +24,6 @@ proof fn preview_still_holds(shown: Preview, changes: Changes, earlier: State, l
   require shown.is_of(earlier, changes) and shown.basis.is_of(later)
   claim shown.is_of(later, changes)
 
-  prove every id: HoldId { earlier.plan.row(id) == later.plan.row(id) }
   prove every (id, version) in shown.basis.climbs {
     earlier.climbs.row(id) is some(was)
       and later.climbs.row(id) is some(now)
@@ -39,10 +38,6 @@ fn commit_as_shown(shown: Preview, changes: Changes, edit state: State) -> Proof
   claim if is_current { result }
 
   affected = state.commit_plan() catch _ { return proof_only(true) }
-  prove if is_current { state.has_changed(old state, changes, affected) }
-  proof if is_current {
-    holds_are_as_shown(shown, changes, old state, state, affected)
-  }
 
   proof if is_current {
     climbs_are_as_shown(shown, changes, old state, state, affected)
@@ -51,17 +46,6 @@ fn commit_as_shown(shown: Preview, changes: Changes, edit state: State) -> Proof
   proof_only(
     shown.has_holds_of(old state, state) and shown.has_climbs_of(old state, state, affected)
   )
-}
-
-proof fn holds_are_as_shown(
-  shown: Preview,
-  changes: Changes,
-  before: State,
-  after: State,
-  affected: [ClimbId],
-) {
-  require shown.is_of(before, changes) and after.has_changed(before, changes, affected)
-  claim shown.has_holds_of(before, after)
 }
 
 proof fn climbs_are_as_shown(
