@@ -467,6 +467,8 @@ pub fn State.restore_hold(edit self, id: HoldId) -> List<ClimbId> {
 }
 
 fn only(id: HoldId, now: Hold?) -> Changes {
+  claim result.size == 1 and result.get(id) is some(set) and set == now
+
   var changes = Changes()
   changes[id] = now
   changes
