@@ -50,4 +50,4 @@ None.
 - A member may send 2,000 writes at once, and 2,000 more a day. Past that they get `err busy`. Rejected writes count, and a restart gives the allowance back.
 - A member's token may have 50 connections open at once. Signing in on another gets `err busy`. Staff have no such limit.
 - A client has 30 seconds to begin signing in, and 30 to finish any line. It's dropped after 30 minutes of silence unless it's watching, or if it reads nothing for a minute while the server waits to send.
-- Other writes wait while a hold's climbs are rechecked. That takes 3 to 4 seconds if all 10,000 use the hold and have 100 holds each. Committing a change to every hold of that wall takes 2 to 5 seconds, and previewing it up to 2.
+- Other writes wait while a hold's climbs are rechecked. That takes 3 to 4 seconds if all 10,000 use the hold and have 100 holds each. Committing a change to every hold of that wall takes 2 to 6 seconds, and previewing it about 2 at most.

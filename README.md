@@ -8,7 +8,7 @@ A TCP server that mirrors a gym's wall of holds and the climbs that members inve
 
 STAFF_TOKENS is `name:token` pairs with commas between them, and DATA is the folder to save in. Connections aren't encrypted, so use a network that you trust or a TLS proxy. For a wall with 10,000 climbs of 100 holds, allow 1 GB of memory. With much less, changing a hold that they all use drops the connection and changes nothing.
 
-The first start on data from before `reissue` reads the whole history before it listens, to find the names that are taken. That adds a few seconds for a million ascents. An earlier build won't start on the data afterward, so take a backup first. Nor will a build from before `plan` start on data that this one has opened.
+The first start on data from before `reissue` reads the whole history before it listens, to find the names that are taken. That adds a few seconds for a million ascents. An earlier build won't start on the data afterward, so take a backup first. The same goes for a build from before `plan`, once this one has planned or removed a hold.
 
 ## An example
 Here are two connections, such as `nc 127.0.0.1 7000` makes. Sam is staff, and Ann is a member.
