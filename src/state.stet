@@ -439,6 +439,7 @@ pub fn State.change_hold(edit self, id: HoldId, now: Hold?) -> List<ClimbId> {
   claim if succeeds { @stays_valid(old self) }
   claim succeeds == ((old @holds).row(id) is not none)
   claim if succeeds { @has_changed_one(old self, id, now, result) }
+  claim if fails { identical(self, old self) }
 
   if now == @hold(id) { return [] }
   @change_holds(only(id, now))
