@@ -15,10 +15,13 @@ None.
 9. A name that has been enrolled stays taken, through revocation and crashes.
 10. A commit does exactly what its preview showed, or nothing. No viewer's synced list, saved version or crash ever shows half of one.
 11. Planning changes no real hold, climb or live list.
+12. When I ask for `reachable`, no climb in that listing or those pushes is `too_far` or `broken`, and my synced list has just the climbs that I can reach. Without the word, none is left out.
 
 ## Other rules
 - The author invites a climb's editors. Only the author can edit it while one of its holds is moved, turned or gone.
 - Reach is the straight line between two holds on a flat wall. Feet, overhangs and the way that a hold faces don't count.
+- Under `watch SPAN reachable`, a climb that I was shown is pushed as `* climb ID gone` when it goes out of my reach or breaks, just as if it were retired. It's pushed again if it comes back within reach.
+- That watch says nothing of a climb that isn't on my list and is out of my reach, even when it's set, changed or retired. Such a change still brings a `* synced`.
 - Turning a hold gives its climbs a new version, and their authors are offered substitutes, though the span that they need stays the same.
 - Staff issue the tokens, and are trusted to give one only to the name's owner. Viewers have to sign in too.
 - `set` and `edit` take each hold as it is when they arrive, so one that staff moved a moment before isn't marked as changed. Only `accept` checks.
