@@ -477,10 +477,14 @@ fn Model.expect_list(self, edit viewer: Viewer) {
     if not climb.is_retired { climbs.push(@climb_line(i + 1, viewer.span)) }
   }
 
+  within_reach =
+    climbs.filter(line => not line.contains(" too_far ") and not line.contains(" broken "))
+
   viewer.read(receive(viewer.name))
   expect viewer.list.values().sorted() == (holds + climbs).sorted()
   expect send("sam", "holds") == listing(holds)
   expect send("sam", "list {viewer.span}") == listing(climbs)
+  expect send("sam", "list {viewer.span} reachable") == listing(within_reach)
 }
 
 fn Model.expect_suggestions(self) {

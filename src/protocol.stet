@@ -3,6 +3,7 @@ import unicode
 import ./climb { ClimbId, Title, Version }
 import ./people { Name }
 import ./rejection { Rejection }
+import ./route { Filter }
 import ./wall { Angle, Coordinate, Hold, HoldId, Kind, Point, Span }
 
 pub type SignIn = staff(token: Text) | member(name: Name, token: Text)
@@ -11,7 +12,7 @@ pub type Request = query(Query) | command(Command) | watch(Span) | unwatch
 
 pub type Query =
   | holds
-  | list(span: Span, after: ClimbId?)
+  | list(span: Span, filter: Filter, after: ClimbId?)
   | chain(climb: ClimbId, span: Span)
   | suggest(climb: ClimbId)
   | show(climb: ClimbId, version: Version)
@@ -60,7 +61,10 @@ pub fn parse(line: [u8]) -> Request {
     "watch" => :watch(words.span())
     "unwatch" => :unwatch
     "holds" => :query(:holds)
-    "list" => :query(:list(words.span(), if words.is_empty() { none } else { words.climb_id() }))
+    "list" => {
+      (span, filter) = (words.span(), words.filter())
+      :query(:list(span, filter, if words.is_empty() { none } else { words.climb_id() }))
+    }
     "chain" => :query(:chain(words.climb_id(), words.span()))
     "suggest" => :query(:suggest(words.climb_id()))
     "show" => :query(:show(words.climb_id(), words.version()))
@@ -140,6 +144,14 @@ fn Words.hold_ids(edit self) -> List<HoldId> {
 }
 
 fn Words.span(edit self) -> Span { Span.of(@number()) else fail Rejection.bad }
+
+// This word may be left out. Any other stays where it is.
+fn Words.filter(edit self) -> Filter {
+  var ahead = copy self
+  if ahead.next() != "reachable" { return :everything }
+  @rest = ahead.rest
+  :reachable
+}
 
 fn Words.name(edit self) -> Name { Name.of(@word()) else fail Rejection.bad }
 

@@ -1,13 +1,14 @@
 // The commands that only read. Each returns its reply.
-import ./climb { Climb }
+import ./climb { Climb, ClimbId }
 import ./lines
 import ./people { Caller }
 import ./preview
 import ./protocol { Query }
 import ./rejection { Rejection }
-import ./route { Route }
+import ./route { Filter, Route, Status }
 import ./state { AscentKey, State }
 import ./substitutes { Suggestion }
+import ./wall { Span }
 
 const page_size = 200
 
@@ -16,12 +17,9 @@ pub fn run(state: State, caller: Caller, query: Query) -> Text {
 
   match query {
     :holds => lines.listing(state.holds.all().map(row => lines.hold(row.key(), row.value())))
-    :list(span, after) => {
-      page = state.climbs.all().after(after).limit(page_size)
-      lines.listing(page.map(row => {
-        climb = row.value()
-        lines.climb(row.key(), climb, climb.route.status(span))
-      }))
+    :list(span, filter, after) => {
+      page = page_of_climbs(state, span, filter, after)
+      lines.listing(page.map(each => lines.climb(each.id, each.climb, each.status)))
     }
     :chain(id, span) => {
       chain = state.climb(id).route.chain(span) else fail Rejection.unreachable
@@ -45,6 +43,20 @@ pub fn run(state: State, caller: Caller, query: Query) -> Text {
       lines.listing(lines.preview(preview.of(state)))
     }
   }
+}
+
+data Listed { id: ClimbId, climb: Climb, status: Status }
+
+fn page_of_climbs(state: State, span: Span, filter: Filter, after: ClimbId?) -> List<Listed> {
+  var page = List<Listed>()
+  for row in state.climbs.all().after(after) {
+    status = row.read(climb => climb.route.status(span))
+    if not filter.shows(status) { continue }
+    page.push(Listed { id: row.key(), climb: row.value(), status })
+    if page.size == page_size { break }
+  }
+
+  page
 }
 
 pub fn suggestions(state: State, climb: Climb) -> List<Suggestion> {

@@ -20,11 +20,12 @@ fn page(state: State, query: Query, words: Size) -> List<Text> {
 
 test "climbs are listed 200 at a time, and a page may follow one that has been retired" {
   var state = gym_with_climbs(203)
-  expect page(state, :list(100, none), 2) == List.filled_by(200, i => "climb {i + 1}")
+  expect page(state, :list(100, :everything, none), 2) == List.filled_by(200, i => "climb {i + 1}")
 
   state.act_for(:staff)
   state.retire_climb(ClimbId(200))
-  expect page(state, :list(100, ClimbId(200)), 2) == ["climb 201", "climb 202", "climb 203"]
+  expect page(state, :list(100, :everything, ClimbId(200)), 2)
+    == ["climb 201", "climb 202", "climb 203"]
 }
 
 test "ascents are listed 200 at a time, in order of version and name, and only this climb's" {

@@ -120,3 +120,8 @@ pub fn Route.chain(self, span: Span) -> List<HoldId>? {
 
   reach.find_chain(@slots, span).map(chain => chain.map(at => @slots[at].id))
 }
+
+// Which climbs a viewer asks to be shown.
+pub type Filter = everything | reachable
+
+pub fn Filter.shows(self, status: Status) -> Bool { self is :everything or status is :reachable }
