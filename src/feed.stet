@@ -4,13 +4,14 @@ part proofs/feed
 import ./climb { Climb, ClimbId }
 import ./news { Stamp, Subject }
 import ./reach
-import ./route { Status }
+import ./route { Filter, Status }
 import ./state { State }
 import ./wall { Hold, HoldId, Span }
 
 const batch_size = 100
 
-// How a hold or a climb now is, or none if it has gone. It replaces what the viewer had.
+// How a hold or a climb now is, or none if it has gone or is left out. It replaces what the viewer
+// had.
 pub type Update = hold(HoldId, Hold?) | climb(ClimbId, (Climb, Status)?)
 
 fn Update.is_gone(self) -> Bool { self is :hold(_, none) | :climb(_, none) }
@@ -22,70 +23,77 @@ fn Update.subject(self) -> Subject {
   }
 }
 
-// It has the hold or the climb as it is in `state`, and a climb's status is the one for `span`.
-spec fn Update.is_true(self, state: State, span: Span) -> Bool {
+// It has the hold or the climb as it is in `state`, and a climb's status is the one for `span`. A
+// climb is none exactly when it doesn't belong on the viewer's list.
+spec fn Update.is_true(self, state: State, span: Span, filter: Filter) -> Bool {
   match self {
     :hold(id, now) => state.holds.row(id) == now
-    :climb(id, none) => state.climbs.row(id) is none
+    :climb(id, none) => not state.lists(id, span, filter)
     :climb(id, some((climb, status))) => {
       state.climbs.row(id) == climb
+        and state.lists(id, span, filter)
         and (status is :reachable) == not reach.has_no_chain(climb.route.slots, span)
         and (status is :broken) == route.is_broken(climb.route.slots)
     }
   }
 }
 
-// `is_synced` is set if these updates bring the viewer level with the state.
-pub data Batch { updates: List<Update> = [], is_synced: Bool = false }
+// The updates for the news up to `through`. `is_synced` is set if they bring the viewer level with
+// the state.
+pub data Batch { updates: List<Update> = [], through: Stamp, is_synced: Bool = false }
 
 pub type Feed {
   span: Span,
+  filter: Filter,
   began: Stamp,
-  sent: Stamp? = none,  // This is none until the first batch.
+  sent: Stamp? = none,          // This is none until the first batch.
+  shown: Set<ClimbId> = Set(),  // The climbs on the viewer's list. It's kept only for `:reachable`.
 }
 
-pub fn Feed.new(state: State, span: Span) -> Feed { Feed { span, began: state.news.latest } }
+pub fn Feed.new(state: State, span: Span, filter: Filter) -> Feed {
+  Feed { span, filter, began: state.news.latest }
+}
 
 pub fn Feed.is_behind(self, state: State) -> Bool { @sent != state.news.latest }
 
 // The stamp of the last entry of the news that the feed has dealt with.
 spec fn Feed.position(self) -> Int { @sent else 0 }
 
-// The viewer has never heard of something that went before they began to watch.
+// The viewer needn't hear of something that went before they began to watch, or of a climb that's
+// left out and that they don't have.
 spec fn Feed.may_skip(self, state: State, subject: Subject) -> Bool {
-  state.news.stamp_of(subject) <= @began and match subject {
-    :hold(id) => state.holds.row(id) is none
-    :climb(id) => state.climbs.row(id) is none
+  is_old = state.news.stamp_of(subject) <= @began
+  match subject {
+    :hold(id) => state.holds.row(id) is none and is_old
+    :climb(id) => not state.lists(id, @span, @filter) and (is_old or @has_left_out(id))
   }
 }
 
-// Returns the next updates to push, and the feed as it is once they're sent.
-pub fn Feed.next_batch(take self, state: State) -> (Batch, Feed) {
-  spec batch = result.0
-  spec advanced = result.1
-  spec is_ready = state.news.is_valid() and (old self).position() <= state.news.latest
-  claim advanced.span == old @span and advanced.began == old @began
-  claim every update in batch.updates { update.is_true(state, old @span) }
+fn Feed.has_left_out(self, id: ClimbId) -> Bool { @filter is :reachable and not @shown.has(id) }
+
+// Returns the next updates to push.
+pub fn Feed.next_batch(self, state: State) -> Batch {
+  spec is_ready = state.news.is_valid() and @position() <= state.news.latest
+  claim every update in result.updates { update.is_true(state, @span, @filter) }
   claim if is_ready {
     every subject: Subject {
-      if (old self).position() < state.news.stamp_of(subject) <= advanced.position() {
-        (old self).may_skip(state, subject)
-          or any update in batch.updates { update.subject() == subject }
+      if @position() < state.news.stamp_of(subject) <= result.through {
+        @may_skip(state, subject) or any update in result.updates { update.subject() == subject }
       }
     }
   }
 
   // **Catching up.** Each batch gets further through the news, and the one that ends it is synced.
-  claim batch.is_synced == ((old self).is_behind(state) and not advanced.is_behind(state))
+  spec is_last = result.through == state.news.latest
+  claim result.is_synced == (@is_behind(state) and is_last)
   claim if is_ready {
-    advanced.position() <= state.news.latest
-      and (not advanced.is_behind(state) or advanced.position() > (old self).position())
+    result.through <= state.news.latest and (is_last or result.through > @position())
   }
 
-  if not @is_behind(state) { return (Batch {}, self) }
+  if not @is_behind(state) { return Batch { through: state.news.latest } }
 
-  var updates = List<Update>(), sent = @sent else 0
-  entries = state.news.after(sent, batch_size)
+  var updates = List<Update>(), through = @sent else 0
+  entries = state.news.after(through, batch_size)
   for done, (stamp, subject) in entries {
     invariant every entry in entries[..done] {
       if is_ready {
@@ -93,25 +101,37 @@ pub fn Feed.next_batch(take self, state: State) -> (Batch, Feed) {
       }
     }
 
-    sent = stamp
-    update = update_about(state, subject, @span)
+    through = stamp
+    update = update_about(state, subject, @span, @filter)
     if stamp <= @began and update.is_gone() { continue }
+    if update is :climb(id, none) and @has_left_out(id) { continue }
     updates.push(update)
   }
 
-  @sent = sent
-  (Batch { updates, is_synced: sent == state.news.latest }, self)
+  Batch { updates, through, is_synced: through == state.news.latest }
 }
 
-fn update_about(state: State, subject: Subject, span: Span) -> Update {
-  claim result.subject() == subject and result.is_true(state, span)
+// Moves on past a batch that the viewer is being sent.
+pub fn Feed.advance(edit self, batch: Batch) {
+  claim (@span, @filter, @began) == (old @span, old @filter, old @began) and @sent == batch.through
+
+  @sent = batch.through
+  if @filter is :everything { return }
+  for update in batch.updates {
+    :climb(id, now) = update else continue
+    if now is none { @shown.swap_remove(id) } else { @shown.add(id) }
+  }
+}
+
+fn update_about(state: State, subject: Subject, span: Span, filter: Filter) -> Update {
+  claim result.subject() == subject and result.is_true(state, span, filter)
 
   match subject {
     :hold(id) => :hold(id, state.holds.get(id))
     :climb(id) => {
       climb = state.climbs.get(id) else return :climb(id, none)
       status = climb.route.status(span)
-      :climb(id, (climb, status))
+      :climb(id, if filter.shows(status) { (climb, status) } else { none })
     }
   }
 }

@@ -449,20 +449,26 @@ fn open_gym() -> Model {
 
 // ## What readers see
 
-// A tablet, which has the latest line that it was pushed about each hold and climb.
-data Viewer { name: Text, span: Int, list: Map<Text, Text> = Map() }
+// A tablet, which has the latest line that it was pushed about each hold and climb. A choosy one
+// asks for just the climbs that are within reach.
+data Viewer { name: Text, span: Int, is_choosy: Bool, list: Map<Text, Text> = Map() }
 
-fn Viewer.watching(name: Str, span: Int) -> Viewer {
-  var viewer = Viewer { name, span }
+fn Viewer.watching(name: Str, span: Int, is_choosy: Bool = false) -> Viewer {
+  var viewer = Viewer { name, span, is_choosy }
   _ = join(name)
-  viewer.read(send(name, "watch {span}").trim_prefix("ok\n"))
+  request: Text = if is_choosy { "watch {span} reachable" } else { "watch {span}" }
+  viewer.read(send(name, request).trim_prefix("ok\n"))
   viewer
 }
+
+fn is_out_of_reach(line: Str) -> Bool { line.contains(" too_far ") or line.contains(" broken ") }
 
 fn Viewer.read(edit self, pushed: Str) {
   expect pushed == "" or pushed.ends_with("* synced")
   for line in pushed.lines() {
+    expect not (@is_choosy and is_out_of_reach(line))
     match line.words().list() {
+      ["*", "climb", id, "gone"] if @is_choosy => expect @list.swap_remove("climb {id}") is not none
       ["*", kind, id, "gone"] => @list.swap_remove("{kind} {id}")
       ["*", kind, id, ..] => @list["{kind} {id}"] = line.trim_prefix("* ")
       else => expect line == "* synced"
@@ -477,11 +483,11 @@ fn Model.expect_list(self, edit viewer: Viewer) {
     if not climb.is_retired { climbs.push(@climb_line(i + 1, viewer.span)) }
   }
 
-  within_reach =
-    climbs.filter(line => not line.contains(" too_far ") and not line.contains(" broken "))
+  within_reach = climbs.filter(line => not is_out_of_reach(line))
+  wanted = if viewer.is_choosy { within_reach } else { climbs }
 
   viewer.read(receive(viewer.name))
-  expect viewer.list.values().sorted() == (holds + climbs).sorted()
+  expect viewer.list.values().sorted() == (holds + wanted).sorted()
   expect send("sam", "holds") == listing(holds)
   expect send("sam", "list {viewer.span}") == listing(climbs)
   expect send("sam", "list {viewer.span} reachable") == listing(within_reach)
@@ -516,7 +522,11 @@ test "the server agrees with a plain model" (rounds: List<Round>) with scenarios
   set_time_limit(120s)
   with_server(() => {
     var model = open_gym()
-    var viewers = [Viewer.watching("short", cell_size), Viewer.watching("tall", 3 * cell_size)]
+    var viewers = [
+      Viewer.watching("short", cell_size),
+      Viewer.watching("tall", 3 * cell_size),
+      Viewer.watching("choosy", 2 * cell_size, is_choosy: true),
+    ]
     for round in rounds {
       model.take_step(round.step)
       model.expect_preview()
@@ -527,6 +537,8 @@ test "the server agrees with a plain model" (rounds: List<Round>) with scenarios
 
     var latecomer = Viewer.watching("late", 2 * cell_size)
     model.expect_list(edit latecomer)
+    var choosy_latecomer = Viewer.watching("late_choosy", cell_size, is_choosy: true)
+    model.expect_list(edit choosy_latecomer)
     for number in 1..=model.climbs.size { model.expect_history(number) }
   })
 }
@@ -538,6 +550,7 @@ test "resets agree with the plain model" (resets: List<Reset>) with scenarios {
   set_time_limit(120s)
   with_server(() => {
     var model = open_gym(), viewer = Viewer.watching("viewer", 2 * cell_size)
+    var choosy = Viewer.watching("choosy", 2 * cell_size, is_choosy: true)
     for reset in resets {
       for step in reset.planned { model.take_step(:plan(step)) }
       model.expect_preview()
@@ -548,6 +561,7 @@ test "resets agree with the plain model" (resets: List<Reset>) with scenarios {
       model.expect_preview()
       if reset.suggestion is some((number, choice)) { model.take_suggestion(number, choice) }
       model.expect_list(edit viewer)
+      model.expect_list(edit choosy)
     }
 
     for number in 1..=model.climbs.size { model.expect_history(number) }

@@ -8,7 +8,7 @@ import ./wall { Angle, Coordinate, Hold, HoldId, Kind, Point, Span }
 
 pub type SignIn = staff(token: Text) | member(name: Name, token: Text)
 
-pub type Request = query(Query) | command(Command) | watch(Span) | unwatch
+pub type Request = query(Query) | command(Command) | watch(Span, Filter) | unwatch
 
 pub type Query =
   | holds
@@ -58,7 +58,7 @@ pub fn parse(line: [u8]) -> Request {
   text = line.utf8() else fail Rejection.unknown
   var words = Words { rest: text }
   request: Request = match words.next() else "" {
-    "watch" => :watch(words.span())
+    "watch" => :watch(words.span(), words.filter())
     "unwatch" => :unwatch
     "holds" => :query(:holds)
     "list" => {

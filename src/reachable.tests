@@ -1,6 +1,6 @@
 // Listing and watching only the climbs that are within reach. These tests run the real main.
 import server/scenarios
-import ./scenes { join, send, with_server }
+import ./scenes { join, receive, send, with_server }
 
 with scenarios
 
@@ -88,5 +88,105 @@ test "`list` takes no other word, and takes that one only straight after the spa
     }
 
     expect listed(" 240  reachable  1 ") == [2, 3]
+  })
+}
+
+// ## Live lists
+
+fn watch() {
+  expect send("viewer", "watch 120 reachable").ends_with("* synced")
+}
+
+// Makes a change, and returns what the viewer is pushed.
+fn pushed_after(sender: Str, request: Str) -> Text {
+  expect send(sender, request).starts_with("ok")
+  receive("viewer")
+}
+
+test "a live list has every hold and the climbs within reach, until another watch replaces it" {
+  with_gym(() => {
+    expect send("viewer", "watch 120 reachable") == """
+      ok
+      * hold 1 jug 100 0 0
+      * hold 2 crimp 100 120 0
+      * hold 3 jug 100 240 0
+      * hold 4 crimp 130 120 45
+      * {ladder}
+      * synced
+      """
+
+    expect pushed_after("ann", "set 2,4 Shuffle") == """
+      * climb 5 reachable version=1 needs=30 author=ann editors=- holds=2,4 changed=- title=Shuffle
+      * synced
+      """
+    expect pushed_after("sam", "move 4 100 110") == """
+      * hold 4 crimp 100 110 45
+      * climb 3 reachable version=2 needs=110 author=ann editors=- holds=1,4 changed=4 title=Sidestep
+      * climb 5 reachable version=2 needs=10 author=ann editors=- holds=2,4 changed=4 title=Shuffle
+      * synced
+      """
+
+    for request in [
+      "watch 120 easy",
+      "watch reachable",
+      "list 120 1 reachable",
+      "watch reachable 120",
+      "watch 120 reachable 1",
+      "watch 120 reachable reachable",
+    ] {
+      expect send("viewer", request) == "err bad"
+    }
+
+    expect pushed_after("sam", "restore 5") == """
+      * hold 5 pinch 100 60 0
+      * climb 4 reachable version=3 needs=60 author=ann editors=- holds=5,2 changed=- title=Stub
+      * synced
+      """
+
+    expect send("viewer", "chain 2 240") == "ok 1,3"
+    everything = send("viewer", "watch 120")
+    expect (everything.count("* hold "), everything.count("* climb ")) == (5, 5)
+    expect everything.contains("\n* climb 2 too_far ")
+
+    expect send("viewer", "watch 120 reachable").count("* climb ") == 4
+    expect listed("120") == [1, 2, 3, 4, 5]
+    expect pushed_after("ann", "invite 2 viewer") == "* synced"
+  })
+}
+
+test "a climb is gone once it's out of reach or broken, and comes back when it's within reach" {
+  with_gym(() => {
+    watch()
+    (sender, leave, come_back) = each(
+      ("sam", "move 2 100 121", "move 2 100 120"),
+      ("sam", "remove 2", "restore 2"),
+      ("sam", "remove 3", "restore 3"),
+      ("ann", "edit 1 1 1,3", "edit 1 2 1,2,3"),
+    )
+
+    pushed = pushed_after(sender, leave)
+    expect pushed.ends_with("* climb 1 gone\n* synced") and pushed.count("* climb ") == 1
+    expect pushed_after("ann", "invite 1 viewer") == "* synced"
+    expect pushed_after(sender, come_back).ends_with("""
+      * climb 1 reachable version=3 needs=120 author=ann editors=viewer holds=1,2,3 changed=- title=The Ladder
+      * synced
+      """)
+    expect pushed_after("ann", "retire 1") == "* climb 1 gone\n* synced"
+  })
+}
+
+test "a climb that's left out can still be used, and the viewer hears nothing of it" {
+  with_gym(() => {
+    watch()
+    expect pushed_after("ann", "set 3,1 Drop") == "* synced"
+    expect pushed_after("sam", "turn 4 90") == "* hold 4 crimp 130 120 90\n* synced"
+    expect pushed_after("ann", "invite 2 viewer") == "* synced"
+
+    expect send("viewer", "edit 2 1 1,4,3") == "ok 2\n* synced"
+    expect send("viewer", "climbed 2 2") == "ok"
+    expect send("viewer", "ascents 2").starts_with("ok 1\nascent 2 2 viewer ")
+    expect send("viewer", "show 4 2").contains("\nhold 5 gone\n")
+    expect send("viewer", "suggest 4").starts_with("ok 2\nsubstitute 4 2 5 ")
+    expect pushed_after("ann", "retire 2") == "* synced"
   })
 }

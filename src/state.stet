@@ -6,9 +6,10 @@ import server/store
 import ./climb { Climb, ClimbId, Title, Version }
 import ./news { News, Subject }
 import ./people { Actor, Caller, Name, TokenHash }
+import ./reach
 import ./rejection { Rejection }
-import ./route { Route, Slots }
-import ./wall { Changes, Hold, HoldId, Slot }
+import ./route { Filter, Route, Slots }
+import ./wall { Changes, Hold, HoldId, Slot, Span }
 
 const max_holds = 5_000
 const max_members = 50_000
@@ -604,6 +605,12 @@ spec fn State.has_left_alone(self, earlier: State, id: HoldId) -> Bool {
 // ## Climbs
 
 pub fn State.climb(self, id: ClimbId) -> Climb { @climbs.get(id) else fail Rejection.no_climb }
+
+// The climb belongs on the list of a viewer who asks with this span and filter.
+pub spec fn State.lists(self, id: ClimbId, span: Span, filter: Filter) -> Bool {
+  @climbs.row(id) is some(climb)
+    and (filter is :everything or not reach.has_no_chain(climb.route.slots, span))
+}
 
 // **Changed holds.** Those that a climb lists are exactly the ones that aren't on the wall as they
 // were when they were chosen.

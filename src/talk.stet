@@ -98,19 +98,19 @@ fn push_until_request(
 ) -> List<u8> {
   connection.idle_timeout = forever  // A viewer may only listen. TCP keepalive drops a dead one.
   loop {
-    // A batch is far larger than its lines, so it isn't kept while they wait for a slow viewer.
-    (pushes, advanced) = read_as(caller, state => {
-      (batch, next) = feed.next_batch(state)
-      (lines.pushes(batch), next)
-    })
-
-    feed = advanced
-    connection.send(pushes)
+    connection.send(next_pushes(caller, edit feed))
 
     news = database.watch(state => feed.is_behind(state) or not state.admits(caller))
     connection.mark_idle()
     return connection.read_line_or(max_line_size, news.key, () => news.is_due()) else continue
   }
+}
+
+// A batch is far larger than its lines, so it isn't kept while they wait for a slow viewer.
+fn next_pushes(caller: Caller, edit feed: Feed) -> Text {
+  batch = read_as(caller, state => feed.next_batch(state))
+  feed.advance(batch)
+  lines.pushes(batch)
 }
 
 fn sign_in(socket: net.Conn, line: [u8], staff_tokens: config.Tokens) -> Caller {
@@ -151,8 +151,8 @@ fn respond(caller: Caller, line: [u8], edit live: Feed?) -> Text {
   // This covers the requests that never reach the store. The rest are checked there again.
   if not database.state().admits(caller) { fail Rejection.denied }
   match protocol.parse(line) {
-    :watch(span) => {
-      live = read_as(caller, state => Feed(state, span))
+    :watch(span, filter) => {
+      live = read_as(caller, state => Feed(state, span, filter))
       "ok"
     }
     :unwatch => {
