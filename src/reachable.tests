@@ -1,6 +1,7 @@
 // Listing and watching only the climbs that are within reach. These tests run the real main.
+import tasks
 import server/scenarios
-import ./scenes { join, receive, send, with_server }
+import ./scenes { join, preview, receive, send, with_server }
 
 with scenarios
 
@@ -188,5 +189,68 @@ test "a climb that's left out can still be used, and the viewer hears nothing of
     expect send("viewer", "show 4 2").contains("\nhold 5 gone\n")
     expect send("viewer", "suggest 4").starts_with("ok 2\nsubstitute 4 2 5 ")
     expect pushed_after("ann", "retire 2") == "* synced"
+  })
+}
+
+// ## Resets, races and slow viewers
+
+// Returns the ids of the climbs that a viewer has after these pushes, which have to end synced.
+fn climbs_after(pushed: Str) -> List<Int> {
+  expect pushed.trim_end().ends_with("* synced")
+  var ids = Set<Int>()
+  for line in pushed.lines() {
+    ["*", "climb", number, word, ..] = line.words().list() else continue
+    id = number.to_int() else panic("{line} has no id")
+    expect word is "reachable" | "gone"
+    if word == "gone" { expect ids.swap_remove(id) } else { ids.add(id) }
+  }
+
+  ids.keys().sorted()
+}
+
+test "a reset that swaps which climbs are within reach is synced once, at its end" {
+  with_long_list(() => {
+    first = send("viewer", "watch 100 reachable")
+    expect climbs_after(first) == List.filled_by(225, i => 1 + 2 * i)
+    expect first.count("* synced") == 1
+
+    for request in ["move 2 0 300", "move 3 0 100"] { expect send("sam", "plan {request}") == "ok" }
+    expect receive("viewer") == ""
+    pushed = pushed_after("sam", "commit {preview().0}")
+    expect climbs_after("{first}\n{pushed}") == List.filled_by(225, i => 2 + 2 * i)
+    expect pushed.count("* synced") == 1
+  })
+}
+
+test "a viewer who begins to watch just as climbs come and go ends up with those within reach" {
+  with_gym(() => {
+    (first, _, _) = simulate(only: [], () => {
+      tasks.all(
+        () => send("viewer", "watch 120 reachable"),
+        () => send("sam", "move 2 100 121\nrestore 5"),
+        () => send("ann", "edit 3 1 2,4"),
+      )
+    })
+
+    expect climbs_after("{first}\n{receive("viewer")}") == [3, 4]
+  })
+}
+
+test "a viewer who stops reading skips to the climbs that are now within reach" {
+  with_gym(() => {
+    first = send("viewer", "watch 120 reachable")
+    rounds = 400
+    for _ in 0..rounds {
+      for y in [121, 120] { expect send("sam", "move 2 100 {y}").starts_with("ok 2\n") }
+    }
+
+    // The Ladder leaves, Sidestep arrives, and Stub does both while the viewer isn't reading.
+    for request in ["move 2 100 121", "move 4 100 110", "restore 5", "remove 5"] {
+      expect send("sam", request).starts_with("ok ")
+    }
+
+    pushed = receive("viewer")
+    expect pushed.count("* synced") < 2 * rounds and not pushed.contains("* climb 4 ")
+    expect climbs_after("{first}\n{pushed}") == [3]
   })
 }

@@ -13,14 +13,27 @@ import ./support/gym {
 
 const viewer_count = 10
 
-fn move_shared_hold(edit staff: Client, port: net.Port) {
+fn connect_viewers(port: net.Port) -> List<Client> {
   var viewers = List<Client>()
   for _ in 0..viewer_count { viewers.push(connect(port, "staff {staff_token}")) }
+  viewers
+}
+
+fn move_shared_hold(edit staff: Client, port: net.Port) {
+  var viewers = connect_viewers(port), choosy_viewers = connect_viewers(port)
 
   timed("send every viewer the wall", () => tasks.each(edit viewers, (_, viewer) => {
     _ = viewer.ask("watch 2000")
     expect_count("reachable climbs", viewer.count_pushes(" reachable "), climb_count)
   }))
+
+  timed(
+    "send as many others just what they can reach",
+    () => tasks.each(edit choosy_viewers, (_, viewer) => {
+      _ = viewer.ask("watch 2000 reachable")
+      expect_count("reachable climbs", viewer.count_pushes(" reachable "), climb_count)
+    }),
+  )
 
   timed("move the shared hold", () => {
     expect_count("affected climbs", staff.ask_for_lines("move 1 9000 9000").size, climb_count - 1)
@@ -29,6 +42,23 @@ fn move_shared_hold(edit staff: Client, port: net.Port) {
   timed("push that to every viewer", () => tasks.each(edit viewers, (_, viewer) => {
     expect_count("climbs out of reach", viewer.count_pushes(" too_far version=2 "), climb_count - 1)
   }))
+
+  tasks.each(edit choosy_viewers, (_, viewer) => {
+    expect_count("climbs that went", viewer.count_pushes(" gone"), climb_count - 1)
+  })
+}
+
+// Only the first climb is still within reach, so each of these goes through all the rest.
+fn pass_over_climbs(port: net.Port) {
+  var viewer = connect(port, "staff {staff_token}")
+  timed("list the one climb that's within reach", () => {
+    expect_count("listed climbs", viewer.ask_for_lines("list 2000 reachable").size, 1)
+  })
+
+  timed("watch it", () => {
+    _ = viewer.ask("watch 2000 reachable")
+    expect_count("pushed climbs", viewer.count_pushes("* climb "), 1)
+  })
 }
 
 fn main() {
@@ -37,6 +67,7 @@ fn main() {
   var staff = connect(port, "staff {staff_token}")
   timed("fill the wall", () => fill_wall(edit staff, port))
   move_shared_hold(edit staff, port)
+  pass_over_climbs(port)
 
   timed("turn a hundred holds", () => {
     for i in 0..100 {
