@@ -83,6 +83,17 @@ pub fn Feed.next_batch(self, state: State) -> Batch {
     }
   }
 
+  // **Only what I can reach.** Nothing else is pushed, except to take a climb off my list.
+  claim if @filter is :reachable {
+    every update in result.updates {
+      match update {
+        :hold(_, _) => true
+        :climb(_, some((_, status))) => status is not :too_far | :broken
+        :climb(id, none) => @shown.has(id)
+      }
+    }
+  }
+
   // **Catching up.** Each batch gets further through the news, and the one that ends it is synced.
   spec is_last = result.through == state.news.latest
   claim result.is_synced == (@is_behind(state) and is_last)
@@ -111,13 +122,27 @@ pub fn Feed.next_batch(self, state: State) -> Batch {
   Batch { updates, through, is_synced: through == state.news.latest }
 }
 
+spec fn is_shown_after(updates: [Update], id: ClimbId, was_shown: Bool) -> Bool {
+  last = updates.last_where(update => update.subject() == :climb(id)) else return was_shown
+  not last.is_gone()
+}
+
 // Moves on past a batch that the viewer is being sent.
 pub fn Feed.advance(edit self, batch: Batch) {
   claim (@span, @filter, @began) == (old @span, old @filter, old @began) and @sent == batch.through
+  claim if @filter is :reachable {
+    every id: ClimbId {
+      @shown.has(id) == is_shown_after(batch.updates, id, (old @shown).has(id))
+    }
+  }
 
   @sent = batch.through
   if @filter is :everything { return }
-  for update in batch.updates {
+  for done, update in batch.updates {
+    invariant every id: ClimbId {
+      @shown.has(id) == is_shown_after(batch.updates[..done], id, (old @shown).has(id))
+    }
+
     :climb(id, now) = update else continue
     if now is none { @shown.swap_remove(id) } else { @shown.add(id) }
   }

@@ -4,6 +4,7 @@ import ./lines
 import ./people { Caller }
 import ./preview
 import ./protocol { Query }
+import ./reach
 import ./rejection { Rejection }
 import ./route { Filter, Route, Status }
 import ./state { AscentKey, State }
@@ -47,9 +48,55 @@ pub fn run(state: State, caller: Caller, query: Query) -> Text {
 
 data Listed { id: ClimbId, climb: Climb, status: Status }
 
+// It belongs on the list, and has the climb as it is in `state`, with the status for `span`.
+spec fn Listed.is_true(self, state: State, span: Span, filter: Filter) -> Bool {
+  state.lists(@id, span, filter)
+    and state.climbs.row(@id) == @climb
+    and (@status is :reachable) == not reach.has_no_chain(@climb.route.slots, span)
+    and (@status is :broken) == route.is_broken(@climb.route.slots)
+}
+
+spec fn is_after(id: ClimbId, after: ClimbId?) -> Bool {
+  if after is some(last) { id > last }
+}
+
 fn page_of_climbs(state: State, span: Span, filter: Filter, after: ClimbId?) -> List<Listed> {
+  // **Only what I can reach.** No climb on the page is too far or broken, if that's what was asked.
+  claim if filter is :reachable {
+    every each in result { each.status is not :too_far | :broken }
+  }
+
+  claim every each in result {
+    each.is_true(state, span, filter) and is_after(each.id, after)
+  }
+
+  // **Pages.** They go by id and pass over none, and only a full one can have more to follow.
+  claim result.size <= 200 and every i in 1..result.size { result[i - 1].id < result[i].id }
+  claim every id: ClimbId {
+    if state.lists(id, span, filter) and is_after(id, after) {
+      (any each in result { each.id == id }) or (result.size == 200 and result[199].id < id)
+    }
+  }
+
   var page = List<Listed>()
   for row in state.climbs.all().after(after) {
+    invariant page.size < page_size
+    invariant every each in page {
+      each.is_true(state, span, filter) and is_after(each.id, after)
+    }
+
+    invariant every each in page {
+      every id: ClimbId {
+        if _rest.rows_left().has(id) { each.id < id }
+      }
+    }
+
+    invariant every id: ClimbId {
+      if state.lists(id, span, filter) and is_after(id, after) and not _rest.rows_left().has(id) {
+        any each in page { each.id == id }
+      }
+    }
+
     status = row.read(climb => climb.route.status(span))
     if not filter.shows(status) { continue }
     page.push(Listed { id: row.key(), climb: row.value(), status })

@@ -3,7 +3,7 @@ part of feed
 
 // **Live lists.** A viewer begins to watch in `states[0]`, and gets a batch from each later state.
 // Whenever a batch is synced, or the feed has no more to send, the last that they heard of any hold
-// or climb is true. Until they hear of one, they take it not to be there.
+// or climb is true. Until they hear of one, they take it not to be on their list.
 pub fn viewer_is_level(
   states: [State],
   span: Span,
@@ -41,7 +41,14 @@ pub fn viewer_is_level(
 spec fn Feed.covers(self, state: State, heard: Update) -> Bool {
   stamp = state.news.stamp_of(heard.subject())
   is_due = stamp > @position() and (stamp > @began or heard.is_gone())
-  max(@began, @position()) <= state.news.latest and (heard.is_true(state, @span, @filter) or is_due)
+  max(@began, @position()) <= state.news.latest
+    and @remembers(heard)
+    and (heard.is_true(state, @span, @filter) or is_due)
+}
+
+// A feed that leaves climbs out knows which ones the viewer has.
+spec fn Feed.remembers(self, heard: Update) -> Bool {
+  if @filter is :reachable and heard is :climb(id, now) { @shown.has(id) == (now is not none) }
 }
 
 proof fn change_is_covered(feed: Feed, earlier: State, later: State, heard: Update) {
