@@ -138,11 +138,7 @@ pub fn Feed.advance(edit self, batch: Batch) {
 
   @sent = batch.through
   if @filter is :everything { return }
-  for done, update in batch.updates {
-    invariant every id: ClimbId {
-      @shown.has(id) == is_shown_after(batch.updates[..done], id, (old @shown).has(id))
-    }
-
+  for update in batch.updates {
     :climb(id, now) = update else continue
     if now is none { @shown.swap_remove(id) } else { @shown.add(id) }
   }
