@@ -6,7 +6,7 @@ A TCP server that mirrors a gym's wall of holds and the climbs that members inve
     export STAFF_TOKENS=sam:$(od -An -N16 -tx1 /dev/urandom | tr -d ' ')
     DATA=data tmp/main --listen 127.0.0.1:7000
 
-STAFF_TOKENS is `name:token` pairs with commas between them, and DATA is the folder to save in. Connections aren't encrypted, so use a network that you trust or a TLS proxy. For a wall with 10,000 climbs of 100 holds, allow 1 GB of memory. With much less, changing a hold that they all use drops the connection and changes nothing.
+STAFF_TOKENS is `name:token` pairs with commas between them, and DATA is the folder to save in. Connections aren't encrypted, so use a network that you trust or a TLS proxy. For a wall with 10,000 climbs of 100 holds, allow 1 GB of memory. With much less, changing a hold that they all use drops the connection and changes nothing. Each viewer who watches with `reachable` and can reach all 10,000 adds about 0.3 MB.
 
 The first start on data from before `reissue` reads the whole history before it listens, to find the names that are taken. That adds a few seconds for a million ascents. An earlier build won't start on the data afterward, so take a backup first. The same goes for a build from before `plan`, once this one has planned or removed a hold.
 
@@ -71,9 +71,9 @@ Lengths are whole centimeters, with X and Y from 0 to 10,000, and an ANGLE is 0 
 | Author | `invite CLIMB NAME`, `uninvite CLIMB NAME` | |
 | | `accept CLIMB VERSION OLD NEW KIND X Y ANGLE` | The version now. Copy the arguments from a suggestion |
 | Author and staff | `retire CLIMB` | |
-| Anyone | `watch SPAN`, `unwatch` | |
+| Anyone | `watch SPAN [reachable]`, `unwatch` | |
 | | `holds` | A listing of the wall |
-| | `list SPAN [AFTER_CLIMB]` | A listing of up to 200 climbs |
+| | `list SPAN [reachable] [AFTER_CLIMB]` | A listing of the next 200 climbs by id, or fewer if there are no more |
 | | `chain CLIMB SPAN` | The holds of a chain with the fewest moves |
 | | `suggest CLIMB` | A listing of up to three substitutes for each changed hold, best first |
 | | `show CLIMB VERSION` | A listing of a heading, and then that version's holds as they were |
@@ -82,6 +82,8 @@ Lengths are whole centimeters, with X and Y from 0 to 10,000, and an ANGLE is 0 
 A climb is `reachable`, `too_far` for this span, or `broken` if its start or finish is gone. `needs` is the shortest span that it can be done with. `changed` is the holds that staff have changed since they were chosen. The author settles each with `accept`, or all of them with an `edit`, which may keep a moved hold or leave it out.
 
 `watch` pushes every hold and climb, and then each one that changes, with `* hold ID gone` or `* climb ID gone` for one that goes. At each `* synced`, what you have is the wall as it was at one moment. A slow viewer skips to the latest. Clear your list when a new `watch` gets its `ok`.
+
+With the word `reachable`, `list` and `watch` leave out the climbs that are `too_far` or `broken`. That's for the one request, and the other commands still work on those climbs. AFTER_CLIMB may be one of them. Such a watch still has every hold. A climb on your list is pushed as `* climb ID gone` when it goes out of reach or breaks, and is pushed again if it comes back, so there `gone` needn't mean retired. A change to a climb that stays left out brings just a `* synced`.
 
 `restore` puts a removed hold back, with its own id and just as it last stood. A climb that chose it that way no longer counts it as changed, so washing holds needs nothing from the authors.
 
@@ -134,10 +136,15 @@ The gym has one plan, which all staff share and which survives crashes. `plan` i
 - Nobody's token stops working except by a `revoke` or a `reissue` of their name.
 - Enrolling succeeds exactly when the name isn't taken and there's room for a member. Reissuing succeeds exactly when it's taken, and its owner is a member or there's room. After either, only the new token is good for that name.
 
+**Listings**
+- A page of `list` has climbs that come after AFTER_CLIMB, by id, each as it is and with its status for the span. With `reachable`, none is `too_far` or `broken`.
+- It passes over no climb, or with `reachable`, none that has a chain within the span. It has at most 200, and fewer only if there are no more.
+
 **Live lists**
-- A viewer who has applied each batch of updates has, whenever one is synced, every hold and climb as it then is, and no others. Each climb has the status for their own span. That holds however far behind they fell, and whatever changed between batches.
+- A viewer who has applied each batch of updates has, whenever one is synced, every hold and climb as it then is, and no others. With `reachable`, they have every hold, and just the climbs that have a chain within their span. Each climb has the status for their own span. That holds however far behind they fell, and whatever changed between batches.
 - Each batch brings a viewer who is behind closer to the latest change, and the one that reaches it is synced.
-- Both are about the updates as values. Wording them, sending them, and waking the connection when there's news are only tested. The first also rests on the rule that's checked at run time, below.
+- With `reachable`, no batch has a climb that's `too_far` or `broken`, whether it's synced or not. It says that a climb is gone only if the viewer has it.
+- These are about the updates as values. Wording them, sending them, and waking the connection when there's news are only tested. The first also rests on the rule that's checked at run time, below.
 
 **Versions and ascents**
 - A climb's holds, title and author are those saved under its version. Its title never changes, its version never goes down, and once it's retired it never comes back.
@@ -153,7 +160,7 @@ The gym has one plan, which all staff share and which survives crashes. `plan` i
 ### Where the proofs stop
 They begin at a parsed request from a caller who has signed in, and end before the reply is worded. "Accepted" there leaves out a member who is writing too fast, and a store that fails.
 
-For `move`, `turn`, `remove`, `restore`, `plan`, `watch`, `list`, `chain` and `suggest`, it's only tested that the request's own hold, climb and span are the ones handed to the proved code. The same goes for the name in `enroll`, `reissue` and `revoke`, and for the token in the reply.
+For `move`, `turn`, `remove`, `restore`, `plan`, `watch`, `list`, `chain` and `suggest`, it's only tested that the request's own hold, climb, span and `reachable` are the ones handed to the proved code. The same goes for the name in `enroll`, `reissue` and `revoke`, and for the token in the reply.
 
 They take the store's library on trust. What they say of saved data is shown of an empty store and then of each change, so they don't check data that anything else wrote.
 
@@ -163,10 +170,10 @@ A change isn't saved unless each hold and climb that it alters is in the news th
 ### Only tested
 - Signing in, timeouts, quotas, and the limits on a member's writes and connections.
 - That tokens aren't saved or logged, and that no reply to others depends on one.
-- Parsing requests, wording the lines, and what `holds`, `list`, `show` and `ascents` put on a page.
+- Parsing requests, wording the lines, and what `holds`, `show` and `ascents` put on a page.
 - That the other commands accept a valid request and do as it asks, and that a chain has the fewest moves.
 - That confirmed writes survive a crash, and that no crash leaves half of a commit.
 - That the plan has only the holds that would end up different, that `discard` empties it, that a planned id isn't given again, and that no other listing shows the plan.
 - That the names in old data are found before the first request, and that its other names are left free.
 
-src/model.tests compares the server's replies, suggestions, previews and live lists with a plain model, on generated steps, and src/people.tests does so for names and tokens. That file, src/main.tests and src/reset.tests have races, crashes and failing disks, and the scripts in test/ run the built server at its limits.
+src/model.tests compares the server's replies, suggestions, previews and live lists with a plain model, on generated steps, and src/people.tests does so for names and tokens. That file, src/main.tests and src/reset.tests have races, crashes and failing disks, and src/reachable.tests has races and slow viewers. The scripts in test/ run the built server at its limits.
