@@ -122,25 +122,35 @@ pub fn Feed.next_batch(self, state: State) -> Batch {
   Batch { updates, through, is_synced: through == state.news.latest }
 }
 
-spec fn is_shown_after(updates: [Update], id: ClimbId, was_shown: Bool) -> Bool {
-  last = updates.last_where(update => update.subject() == :climb(id)) else return was_shown
-  not last.is_gone()
+// All that a feed needs to know of a batch that it sends, which is far smaller than the batch.
+pub data Receipt { through: Stamp, mentions: List<Mention> }
+pub data Mention { subject: Subject, is_gone: Bool }
+
+pub fn Batch.receipt(self) -> Receipt {
+  mentions = @updates.map(each => Mention { subject: each.subject(), is_gone: each.is_gone() })
+  Receipt { through: @through, mentions }
+}
+
+spec fn Receipt.leaves_shown(self, id: ClimbId, was_shown: Bool) -> Bool {
+  last = @mentions.last_where(each => each.subject == :climb(id)) else return was_shown
+  not last.is_gone
 }
 
 // Moves on past a batch that the viewer is being sent.
-pub fn Feed.advance(edit self, batch: Batch) {
-  claim (@span, @filter, @began) == (old @span, old @filter, old @began) and @sent == batch.through
+pub fn Feed.advance(edit self, receipt: Receipt) {
+  claim (@span, @filter, @began) == (old @span, old @filter, old @began)
+  claim @sent == receipt.through
   claim if @filter is :reachable {
     every id: ClimbId {
-      @shown.has(id) == is_shown_after(batch.updates, id, (old @shown).has(id))
+      @shown.has(id) == receipt.leaves_shown(id, (old @shown).has(id))
     }
   }
 
-  @sent = batch.through
+  @sent = receipt.through
   if @filter is :everything { return }
-  for update in batch.updates {
-    :climb(id, now) = update else continue
-    if now is none { @shown.swap_remove(id) } else { @shown.add(id) }
+  for mention in receipt.mentions {
+    :climb(id) = mention.subject else continue
+    if mention.is_gone { @shown.swap_remove(id) } else { @shown.add(id) }
   }
 }
 

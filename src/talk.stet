@@ -98,19 +98,19 @@ fn push_until_request(
 ) -> List<u8> {
   connection.idle_timeout = forever  // A viewer may only listen. TCP keepalive drops a dead one.
   loop {
-    connection.send(next_pushes(caller, edit feed))
+    // A batch is far larger than its lines, so it isn't kept while they wait for a slow viewer.
+    (pushes, receipt) = read_as(caller, state => {
+      batch = feed.next_batch(state)
+      (lines.pushes(batch), batch.receipt())
+    })
+
+    feed.advance(receipt)
+    connection.send(pushes)
 
     news = database.watch(state => feed.is_behind(state) or not state.admits(caller))
     connection.mark_idle()
     return connection.read_line_or(max_line_size, news.key, () => news.is_due()) else continue
   }
-}
-
-// A batch is far larger than its lines, so it isn't kept while they wait for a slow viewer.
-fn next_pushes(caller: Caller, edit feed: Feed) -> Text {
-  batch = read_as(caller, state => feed.next_batch(state))
-  feed.advance(batch)
-  lines.pushes(batch)
 }
 
 fn sign_in(socket: net.Conn, line: [u8], staff_tokens: config.Tokens) -> Caller {

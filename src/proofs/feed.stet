@@ -66,7 +66,7 @@ fn read_batch(edit feed: Feed, state: State, edit heard: Update) -> Bool {
   }
 
   batch = feed.next_batch(state)
-  feed.advance(batch)
+  feed.advance(batch.receipt())
   subject = heard.subject()
   if batch.updates.last_where(update => update.subject() == subject) is some(update) {
     heard = update
