@@ -118,33 +118,33 @@ The gym has one plan, which all staff share and which survives crashes. `plan` i
 
 **Changes to the wall**
 - After every change, each climb has its holds just as they are on the wall.
-- When a hold is moved, turned, removed or restored, the affected climbs are exactly those that use it. Each gets one new version, and the other climbs are left alone. If the hold changed, it's dropped from the plan, and the rest of the plan stays.
-- What's kept of a removed hold is how it stood just before. Restoring puts it back that way, and succeeds exactly when it's on the wall already, or was kept and there's room.
+- When a hold is moved, turned, removed or restored, the affected climbs are exactly those that use it. Each gets one new version, and the other climbs are left alone. The hold is dropped from the plan, and the rest of the plan stays. If the hold ends up just as it was, nothing changes.
+- A removed hold is remembered as it last stood, and `restore` puts it back that way. That succeeds exactly when the hold is remembered and there's room, or is on the wall already.
 - A climb's `changed` holds are exactly those that aren't on the wall as they were when they were chosen.
 - Only staff change the wall, the plan or the members. A command that writes is carried out in its caller's name, and is refused if their token has been revoked or replaced.
 
 **Resets**
 - `plan` and `discard` change no hold, climb, version or ascent. Only staff get a preview.
-- A planned command that succeeds changes one hold of the planned wall, and no other.
-- `commit` goes through exactly when staff send it with the mark that a preview would now give, and the planned wall is counted at 5,000 holds or fewer. The counting is only tested.
+- A planned command that succeeds changes at most one hold of the planned wall.
+- `commit` goes through exactly when staff send it with the mark that a preview would now give, and the planned wall has 5,000 holds or fewer. Counting those holds is only tested.
 - The wall is then as it was planned, and the plan is empty. Each climb that uses a hold of the plan has one new version, and the others are left alone.
-- However long ago a preview was made, if the plan and its climbs' ids and versions are the same, a commit changes just the holds and climbs that it showed, to what it showed. The mark is 128 bits of a SHA-256 of those. That it changes when they do, and survives everything else, is only tested.
+- A commit does just what a preview showed, or nothing, if the plan hasn't changed since and the same climbs are affected, at the same versions. Otherwise it should get `err stale`, but that depends on the mark, which is only tested: it's a hash that has to change when any of those does, and not otherwise.
 
 **Names**
-- A name that's taken is never made free. Every name that's on a token, a climb, an invitation or an ascent is taken, and finding the names in old data misses none of those.
-- No command but `reissue` lets a new token into a name that has a climb (even a retired one), an invitation or an ascent.
+- A name that's taken is never made free. Every name that's on a token, a climb, an invitation or an ascent is taken. In data from before `reissue`, the search for such names misses none.
+- Only `reissue` gives a new token for a name that has a climb (even a retired one), an invitation or an ascent.
 - Nobody's token stops working except by a `revoke` or a `reissue` of their name.
 - Enrolling succeeds exactly when the name isn't taken and there's room for a member. Reissuing succeeds exactly when it's taken, and its owner is a member or there's room. After either, only the new token is good for that name.
 
 **Listings**
 - A page of `list` has climbs that come after AFTER_CLIMB, by id, each as it is and with its status for the span. With `reachable`, none is `too_far` or `broken`.
-- It passes over no climb, or with `reachable`, none that has a chain within the span. It has at most 200, and fewer only if there are no more.
+- A page skips no climb, except that `reachable` skips those with no chain within the span. It has at most 200, and fewer only if there are no more.
 
 **Live lists**
-- A viewer who has applied each batch of updates has, whenever one is synced, every hold and climb as it then is, and no others. With `reachable`, they have every hold, and just the climbs that have a chain within their span. Each climb has the status for their own span. That holds however far behind they fell, and whatever changed between batches.
-- Each batch brings a viewer who is behind closer to the latest change, and the one that reaches it is synced.
-- With `reachable`, no batch has a climb that's `too_far` or `broken`, whether it's synced or not. It says that a climb is gone only if the viewer has it.
-- These are about the updates as values. Wording them, sending them, and waking the connection when there's news are only tested. The first also rests on the rule that's checked at run time, below.
+- At each `* synced`, a viewer who has applied every push has each hold and climb as it then is, and no others, however far behind they fell. Each climb has the status for their own span. With `reachable`, they have every hold, and just the climbs that have a chain within that span.
+- Each batch of pushes gets further through the changes that a viewer has missed, and the batch that reaches the latest ends with `* synced`.
+- With `reachable`, no climb is ever pushed as `too_far` or `broken`, and a climb is pushed as `gone` only if the viewer has it.
+- What's proved is which pushes are due. Noticing a change, sending each batch in turn and keeping the viewer's place are only tested.
 
 **Versions and ascents**
 - A climb's holds, title and author are those saved under its version. Its title never changes, its version never goes down, and once it's retired it never comes back.
@@ -152,26 +152,29 @@ The gym has one plan, which all staff share and which survives crashes. `plan` i
 - `climbed` is accepted from a member exactly when that version exists and has its start and its finish, and it's filed under that version. No command files any other ascent.
 
 **Edits and substitutes**
-- Which holds a climb has is changed only by its author, or by an invited editor while each of them is still as it was when it was chosen. No command does that but an `edit` or an `accept` that names the climb and its latest version. An edit gives it just the holds that were listed.
+- Only a climb's author can choose other holds for it, or one of its editors while it has no `changed` holds. Only the author can change who the editors are. That `invite` and `uninvite` add and remove the person named is only tested.
+- Holds are swapped only by an `edit` or an `accept` that names the climb and its latest version. An edit gives the climb just the holds that were listed.
 - Choosing other holds, or keeping one that has changed, makes a new version, so another edit to the same version is refused.
 - `accept` goes through exactly when the author sends it, for a changed hold of the latest version, with a substitute that isn't in the climb and is on the wall just as they describe it. It replaces that hold and no other.
-- A changed hold is offered a substitute whenever a hold that isn't in the climb is within 75 cm of where it was. The author can accept any suggestion as it's given, and the climb then needs the span that it showed. Which three are offered, and in what order, is only tested.
+- A changed hold is offered a substitute whenever a hold that isn't in the climb is within 75 cm of where it was. Which three are offered, and in what order, is only tested.
+- If nothing has changed since `suggest`, the author can accept any one suggestion, and the climb then needs the span that it showed. Accepting one makes the rest stale, even those for other holds.
 
 ### Where the proofs stop
-They begin at a parsed request from a caller who has signed in, and end before the reply is worded. "Accepted" there leaves out a member who is writing too fast, and a store that fails.
+They begin at a parsed request from a caller who has signed in, and end before the reply is worded. A request that they say succeeds can still be refused if the member is writing too fast, or if the store fails.
 
-For `move`, `turn`, `remove`, `restore`, `plan`, `watch`, `list`, `chain` and `suggest`, it's only tested that the request's own hold, climb, span and `reachable` are the ones handed to the proved code. The same goes for the name in `enroll`, `reissue` and `revoke`, and for the token in the reply.
+For `move`, `turn`, `remove`, `restore`, `plan`, `watch`, `list`, `chain`, `suggest`, `enroll`, `reissue` and `revoke`, it's only tested that the proved code gets the request's own arguments, and that the reply carries its answer. So it's only tested that `move` puts the hold that you named at the X and Y that you gave, or that `revoke` acts on the name that you gave.
 
-They take the store's library on trust. What they say of saved data is shown of an empty store and then of each change, so they don't check data that anything else wrote.
+They take the store's library on trust. They cover data that this build has saved, starting from an empty store, and not data from an earlier build or from anywhere else, apart from the search for old names.
 
 ### Checked at run time
-A change isn't saved unless each hold and climb that it alters is in the news that viewers are sent from.
+Before a change is saved, the server checks that each hold and climb that it alters is marked for sending to viewers. The proof of the live lists relies on that.
 
 ### Only tested
 - Signing in, timeouts, quotas, and the limits on a member's writes and connections.
+- That a revoked or replaced token can no longer read or watch.
 - That tokens aren't saved or logged, and that no reply to others depends on one.
 - Parsing requests, wording the lines, and what `holds`, `show` and `ascents` put on a page.
-- That the other commands accept a valid request and do as it asks, and that a chain has the fewest moves.
+- That `place`, `set` and `retire` do as they're asked, that a valid `edit` is accepted, and that a chain has the fewest moves.
 - That confirmed writes survive a crash, and that no crash leaves half of a commit.
 - That the plan has only the holds that would end up different, that `discard` empties it, that a planned id isn't given again, and that no other listing shows the plan.
 - That the names in old data are found before the first request, and that its other names are left free.
