@@ -12,14 +12,21 @@ const author_count = 20
 pub unique type Client { socket: net.Conn, connection: listener.Connection }
 
 pub fn connect(port: net.Port, sign_in: Str) -> Client {
+  connect_unless_busy(port, sign_in) else panic("{sign_in} gave err busy")
+}
+
+pub fn connect_unless_busy(port: net.Port, sign_in: Str) -> Client? {
   socket = net.connect("127.0.0.1", port)
   connection = listener.wrap_outgoing(socket.id(), 2m)
   var client = Client { socket, connection }
-  _ = client.ask(sign_in)
+  client.connection.send("{sign_in}\n")
+  reply = client.line()
+  if reply == "err busy" { return none }
+  if reply != "ok" { panic("{sign_in} gave {reply}") }
   client
 }
 
-fn Client.line(edit self) -> Text { @connection.read_line(4_096).utf8_lossy() }
+pub fn Client.line(edit self) -> Text { @connection.read_line(4_096).utf8_lossy() }
 
 // Returns what follows the reply's "ok".
 pub fn Client.ask(edit self, request: Str) -> Text {
@@ -34,6 +41,9 @@ pub fn Client.ask_for_lines(edit self, request: Str) -> List<Text> {
   for _ in 0..count { lines.push(@line()) }
   lines
 }
+
+// Returns the line that the new member signs in with.
+pub fn Client.enroll(edit self, name: Str) -> Text { "member {name} {@ask("enroll {name}")}" }
 
 // Reads pushes until the list is synced, and counts those that contain `text`.
 pub fn Client.count_pushes(edit self, text: Str) -> Int {
@@ -55,13 +65,17 @@ pub fn timed<E>(what: Str, work: fn() fails E) {
   Console.print("{what}: {(Clock.monotonic() - began).ms()} ms")
 }
 
+// It has the memory that README.md advises.
 pub fn start_server(port: net.Port) -> exec.Child {
   program = Env.get("PROGRAM") else panic("PROGRAM isn't set")
   command = exec.any_program(program, ["--listen", "127.0.0.1:{port}"])
   start = exec.Start {
     output: :pipe,
     error: :inherit,
-    settings: [exec.EnvVar { name: "STAFF_TOKENS", value: "sam:{staff_token}" }],
+    settings: [
+      exec.EnvVar { name: "STAFF_TOKENS", value: "sam:{staff_token}" },
+      exec.EnvVar { name: "STET_MEMORY", value: "1G" },
+    ],
   }
 
   :started(server) = exec.start(command, start) else panic("the server didn't start")
@@ -78,9 +92,7 @@ pub fn fill_wall(edit staff: Client, port: net.Port) {
   for i in 0..hold_count { _ = staff.ask("place jug {i % 100 * 10} {i / 100 * 10} 0") }
 
   var authors = List<Client>()
-  for i in 0..author_count {
-    authors.push(connect(port, "member m{i} {staff.ask("enroll m{i}")}"))
-  }
+  for i in 0..author_count { authors.push(connect(port, staff.enroll("m{i}"))) }
 
   top_row = List.filled_by(100, i => "{hold_count - i}").join(",")
   _ = authors[0].ask("set {top_row} Traverse")
@@ -91,7 +103,7 @@ pub fn fill_wall(edit staff: Client, port: net.Port) {
     }
   })
 
-  var latecomer = connect(port, "member late {staff.ask("enroll late")}")
+  var latecomer = connect(port, staff.enroll("late"))
   latecomer.connection.send("set 1,2 One too many\n")
   if latecomer.line() != "err full" { panic("there was room for another climb") }
   staff.connection.send("place jug 0 0 0\n")
