@@ -1,6 +1,6 @@
 // How the server's connections are shared out, whatever members do with theirs.
-import server/scenarios { close, wait }
-import ./scenes { send, sign_in_staff, with_server }
+import server/scenarios { close, wait, write_bytes }
+import ./scenes { join, send, sign_in_staff, with_server }
 
 type Member = ann | bo
 
@@ -83,5 +83,25 @@ test "a member gets in exactly while their token has fewer than 50 connections" 
 
     gym.expect_all_answered()
     sign_in_staff("front desk")
+  })
+}
+
+// Otherwise a member could leave any number of them waiting, in the room that's kept for staff.
+test "a connection that's ending counts until its last replies have been sent" with scenarios {
+  set_time_limit(120s)
+  with_server(() => {
+    token = join("ann")
+    for _ in 0..150 { _ = send("sam", "place jug 1000 1000 100") }
+
+    // She reads none of the replies. The padding has the server send them a few at a time, so the
+    // network fills up just as it comes to the nonsense.
+    requests = "member ann {token}\n{"holds\n".repeat(16)}"
+    padded = requests.lines().map(line => "{line.pad_end(4_095)}\n").join("")
+    for i in 1..share { _ = write_bytes("tablet-{i}", "{padded}holds\nhello\n", 0s) }
+
+    wait(1s)
+    expect send("one more", "member ann {token}") == "err busy"
+    wait(2m)
+    expect send("later", "member ann {token}") == "ok"
   })
 }

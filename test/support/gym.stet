@@ -11,19 +11,29 @@ const author_count = 20
 
 pub unique type Client { socket: net.Conn, connection: listener.Connection }
 
+pub fn dial(port: net.Port) -> Client {
+  socket = net.connect("127.0.0.1", port)
+  connection = listener.wrap_outgoing(socket.id(), 2m)
+  Client { socket, connection }
+}
+
 pub fn connect(port: net.Port, sign_in: Str) -> Client {
   connect_unless_busy(port, sign_in) else panic("{sign_in} gave err busy")
 }
 
 pub fn connect_unless_busy(port: net.Port, sign_in: Str) -> Client? {
-  socket = net.connect("127.0.0.1", port)
-  connection = listener.wrap_outgoing(socket.id(), 2m)
-  var client = Client { socket, connection }
+  var client = dial(port)
   client.connection.send("{sign_in}\n")
   reply = client.line()
   if reply == "err busy" { return none }
   if reply != "ok" { panic("{sign_in} gave {reply}") }
   client
+}
+
+// Sends text without waiting for a reply.
+pub fn Client.say(edit self, text: Str) {
+  @connection.send(text)
+  @connection.flush()
 }
 
 pub fn Client.line(edit self) -> Text { @connection.read_line(4_096).utf8_lossy() }

@@ -1,0 +1,75 @@
+// Whatever members do with their connections, and however many they open, eight staff get in and no
+// viewer is cut off. A scene has no memory limit, so this takes the built server.
+import exec
+import net
+import settings
+import tasks
+import ./support/gym { Client, connect, dial, expect_count, staff_token, start_server }
+
+const share = 50
+const member_count = 18  // Their connections are more than the server has in all.
+const desk_count = 8
+
+// What members do with each connection that they open. They never close one, even if it's refused.
+type Habit =
+  | says_nothing
+  | sends_half_a_line
+  | signs_in
+  | watches
+  | sends_nonsense
+  | loses_the_token  // Staff reissue it, and the connection stays open.
+
+fn open_crowd(edit staff: Client, port: net.Port, habit: Habit) -> List<Client> {
+  var crowd = List<Client>()
+  for i in 0..member_count {
+    sign_in = staff.enroll("{habit.name}_{i}")
+    for _ in 0..share {
+      var tablet = dial(port)
+      sent: Text = match habit {
+        :says_nothing => ""
+        :sends_half_a_line => sign_in
+        :signs_in | :loses_the_token => "{sign_in}\n"
+        :watches => "{sign_in}\nwatch 160\n"
+        :sends_nonsense => "{sign_in}\nhello\n"
+      }
+
+      tablet.say(sent)
+      if sent.ends_with("\n") and tablet.line() is not "ok" | "err busy" {
+        panic("a member was neither let in nor told to wait")
+      }
+
+      crowd.push(tablet)
+    }
+
+    if habit is :loses_the_token { _ = staff.ask("reissue {habit.name}_{i}") }
+  }
+
+  crowd
+}
+
+fn expect_room_for_staff(port: net.Port, habit: Habit) {
+  var staff = connect(port, "staff {staff_token}")
+  var viewer = connect(port, staff.enroll("{habit.name}_viewer"))
+  _ = viewer.ask("watch 160")
+  _ = viewer.count_pushes("* hold ")
+  crowd = open_crowd(edit staff, port, habit)
+
+  var desks = List<Client>()
+  for _ in 0..desk_count { desks.push(connect(port, "staff {staff_token}")) }
+  for i in 0..desk_count {
+    id = desks[i].ask("place jug 0 0 0")
+    expect_count("holds", viewer.count_pushes("* hold {id} "), 1)
+    _ = desks[i].ask("revoke {habit.name}_{i}")
+  }
+
+  Console.print("{habit.name}: staff got past {crowd.size} connections")
+}
+
+fn main() {
+  port = settings.port("PORT") else panic("PORT isn't set")
+  for habit in Habit.all {
+    server = start_server(port)
+    expect_room_for_staff(port, habit)
+    if exec.stop(server, :term, 20s) is not :exited(0) { panic("the server didn't stop cleanly") }
+  }
+}
