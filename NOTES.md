@@ -16,6 +16,7 @@ None.
 10. A commit does exactly what its preview showed, or nothing. No viewer's synced list, saved version or crash ever shows half of one.
 11. Planning changes no real hold, climb or live list.
 12. When I ask for `reachable`, no climb in that listing or those pushes is `too_far` or `broken`, and my synced list has just the climbs that I can reach. Without the word, none is left out.
+13. Members' connections never keep staff from signing in, revoking someone or changing the wall.
 
 ## Other rules
 - The author invites a climb's editors. Only the author can edit it while one of its holds is moved, turned or gone.
@@ -52,5 +53,6 @@ None.
 - History is kept for good. A member who uses all of their writes adds up to 30 MB a day on disk, and each retired climb keeps about 250 bytes of memory.
 - A member may send 2,000 writes at once, and 2,000 more a day. Past that they get `err busy`. Rejected writes count, and a restart gives the allowance back.
 - A member's token may have 50 connections open at once. Signing in on another gets `err busy`. Staff have no such limit.
+- A member's connection takes up room until its last reply has been sent, even if its token has been revoked or replaced.
 - A client has 30 seconds to begin signing in, and 30 to finish any line. It's dropped after 30 minutes of silence unless it's watching, or if it reads nothing for a minute while the server waits to send.
 - Other writes wait while a hold's climbs are rechecked. That takes 3 to 4 seconds if all 10,000 use the hold and have 100 holds each. Committing a change to every hold of that wall takes 2 to 6 seconds, and previewing it about 2 at most.

@@ -8,6 +8,8 @@ A TCP server that mirrors a gym's wall of holds and the climbs that members inve
 
 STAFF_TOKENS is `name:token` pairs with commas between them, and DATA is the folder to save in. Connections aren't encrypted, so use a network that you trust or a TLS proxy. For a wall with 10,000 climbs of 100 holds, allow 1 GB of memory. With much less, changing a hold that they all use drops the connection and changes nothing. Each viewer who watches with `reachable` and can reach all 10,000 adds about 0.3 MB.
 
+Members may have 512 connections between them for each GB of memory, up to half of the limit on open files (`ulimit -Hn`). One who finds no room gets `err busy` at sign-in. Half as many again, and at least eight, are kept for staff and for clients who have yet to sign in. Nobody who has signed in is cut off to make room. The memory is what STET_MEMORY gives, as in `STET_MEMORY=1G`, or else the container's or the machine's.
+
 The first start on data from before `reissue` reads the whole history before it listens, to find the names that are taken. That adds a few seconds for a million ascents. An earlier build won't start on the data afterward, so take a backup first. The same goes for a build from before `plan`, once this one has planned or removed a hold.
 
 ## An example
@@ -170,7 +172,7 @@ They take the store's library on trust. They cover data that this build has save
 Before a change is saved, the server checks that each hold and climb that it alters is marked for sending to viewers. The proof of the live lists relies on that.
 
 ### Only tested
-- Signing in, timeouts, quotas, and the limits on a member's writes and connections.
+- Signing in, timeouts, quotas, the limits on members' writes and connections, and the room that's kept for staff.
 - That a revoked or replaced token can no longer read or watch.
 - That tokens aren't saved or logged, and that no reply to others depends on one.
 - Parsing requests, wording the lines, and what `holds`, `show` and `ascents` put on a page.

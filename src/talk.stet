@@ -26,20 +26,60 @@ const signed_in_idle_timeout = 30m
 // History is never removed, so this limits how fast one member can fill the disk.
 const member_writes = rate.Rate { name: "member writes", n: 2_000, per: 24h, burst: 2_000 }
 
-// A viewer may stay for good, so without this one member could take every connection. It goes by
-// token, so that whoever has a lost tablet can't keep its owner out once they have a new one.
+// A viewer may stay for good, so without this one member could take all of the members' room. It
+// goes by token, so that whoever has a lost tablet can't keep its owner out once they have a new
+// one.
 const member_connections = slots.Limit { name: "member connections", max_per_key: 50 }
+
+const min_staff_connections = 8
 
 pub const options: listener.Options = listener.Options {
   idle_timeout: 30s,
   request_read_timeout: 30s,
   shutdown_timeout: 4s,
   files_per_connection: 0,
-  memory_per_connection: 1 << 20,
+
+  // Two in three may be members', at 1 MB each. Of the rest, only the staff's use much.
+  memory_per_connection: (2 << 20) / 3,
+}
+
+// Members leave a third of the listener's connections for staff, and for clients who have yet to
+// sign in, whom a full listener evicts. That also keeps them under the three quarters at which it
+// begins to refuse a busy address, which the staff may share.
+fn room_for_members() -> slots.Limit {
+  total = options.effective_max_connections()
+  slots.Limit {
+    name: "room for members",
+    max_per_key: total - max(total / 3, min_staff_connections),
+  }
 }
 
 pub fn handle_connection(edit connection: listener.Connection, staff_tokens: config.Tokens) {
-  converse(edit connection, staff_tokens) catch e {
+  admit(edit connection, staff_tokens) catch Rejection(reason) {
+    connection.send("err {reason.name}\n")
+  }
+}
+
+fn admit(edit connection: listener.Connection, staff_tokens: config.Tokens) {
+  connection.mark_idle()  // A shutdown doesn't wait for a connection that is between requests.
+  first_line = connection.read_line(max_line_size)
+  caller = sign_in(connection.socket, first_line, staff_tokens)
+  match caller {
+    :staff => converse(edit connection, caller)
+    :member(_, token) => {
+      take_place(member_connections, codec.hex(token), () => {
+        take_place(room_for_members(), "all", () => converse(edit connection, caller))
+      })
+    }
+  }
+}
+
+fn take_place<E>(limit: slots.Limit, key: Str, stay: fn() fails E | Rejection) {
+  slots.try_run(limit, key, stay) else fail Rejection.busy
+}
+
+fn converse(edit connection: listener.Connection, caller: Caller) {
+  answer_requests(edit connection, caller) catch e {
     match e {
       Rejection(reason) => connection.send("err {reason.name}\n")
       error.Error(failure) => {
@@ -49,22 +89,9 @@ pub fn handle_connection(edit connection: listener.Connection, staff_tokens: con
       listener.EndReason(reason) => fail reason
     }
   }
-}
 
-fn converse(edit connection: listener.Connection, staff_tokens: config.Tokens) {
-  connection.mark_idle()  // A shutdown doesn't wait for a connection that is between requests.
-  first_line = connection.read_line(max_line_size)
-  caller = sign_in(connection.socket, first_line, staff_tokens)
-  match caller {
-    :staff => answer_requests(edit connection, caller)
-    :member(_, token) => {
-      slots.try_run(
-        member_connections,
-        codec.hex(token),
-        () => answer_requests(edit connection, caller),
-      ) else fail Rejection.busy
-    }
-  }
+  // A member who doesn't read has to keep their place while this waits, or they'd take the staff's.
+  connection.flush()
 }
 
 // Welcomes a caller who has signed in, and answers them until a failure ends the connection.
