@@ -7,7 +7,7 @@ import server/listener
 pub const staff_token: Literal = "0123456789abcdef0123456789abcdef"
 pub const hold_count = 5_000
 pub const climb_count = 10_000
-const author_count = 20
+pub const author_count = 20
 
 pub unique type Client { socket: net.Conn, connection: listener.Connection }
 
@@ -63,6 +63,11 @@ pub fn Client.count_pushes(edit self, text: Str) -> Int {
     if line == "* synced" { return count }
     if line.contains(text) { count += 1 }
   }
+}
+
+// Reads all that comes, and fails if the connection ends for any other reason.
+pub fn Client.read_until_revoked(edit self) {
+  while @connection.read_line(4_096) != "err denied" {}
 }
 
 pub fn expect_count(what: Str, found: Int, expected: Int) {
