@@ -1,22 +1,12 @@
 // A member keeps asking for substitutes on 50 connections, and staff can still revoke them quickly.
 import exec
-import net
 import settings
 import tasks
 import ./support/gym { connect, dial, staff_token, start_server }
-import ./support/load { ask_until_revoked, fill_and_reset }
+import ./support/load { ask_until_revoked, fill_and_reset, revoke_in_time }
 
 const share = 50
 const gap = 500ms
-
-fn revoke_in_time(port: net.Port) {
-  began = Clock.monotonic()
-  var desk = connect(port, "staff {staff_token}")
-  _ = desk.ask("revoke ann")
-  taken = Clock.monotonic() - began
-  Console.print("sign in and revoke: {taken.ms()} ms")
-  if taken >= 5s { panic("staff had to wait for five seconds or more") }
-}
 
 fn main() {
   port = settings.port("PORT") else panic("PORT isn't set")
@@ -37,7 +27,7 @@ fn main() {
     }),
     () => {
       _ = tasks.sleep(gap * (share - 1) + 10ms)
-      revoke_in_time(port)
+      revoke_in_time(port, "ann")
     },
   )
 

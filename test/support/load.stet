@@ -2,7 +2,9 @@
 import net
 import random
 import tasks
-import ./gym { Client, author_count, climb_count, connect, expect_count, hold_count, timed }
+import ./gym {
+  Client, author_count, climb_count, connect, expect_count, hold_count, staff_token, timed,
+}
 
 // Every climb has hold 1 and 99 others at random, and a reset has moved them all.
 pub fn fill_and_reset(edit staff: Client, port: net.Port) {
@@ -69,4 +71,11 @@ pub fn turn_shared_hold(edit staff: Client, times: Int) {
       expect_count("affected climbs", staff.ask_for_lines("turn 1 {angle}").size, climb_count)
     })
   }
+}
+
+pub fn revoke_in_time(port: net.Port, name: Str) {
+  began = Clock.monotonic()
+  var desk = connect(port, "staff {staff_token}")
+  _ = desk.ask("revoke {name}")
+  if Clock.monotonic() - began >= 5s { panic("signing in and revoking took five seconds or more") }
 }

@@ -1,0 +1,87 @@
+// Whatever members read, on 500 connections at once, staff can sign in and revoke within five
+// seconds, the largest change works, and no member is cut off. It takes about five minutes, and
+// runs as the scripts in test/ do.
+import exec
+import net
+import settings
+import tasks
+import /test/support/gym { Client, connect, staff_token, start_server }
+import /test/support/load { ask_until_revoked, fill_and_reset, revoke_in_time, turn_shared_hold }
+
+const share = 50
+
+type Habit =
+  | suggests
+  | lists
+  | lists_reachable
+  | lists_holds
+  | shows_versions
+  | lists_ascents
+  | finds_chains
+  | watches
+  | watches_reachable
+  | lists_without_reading
+  | watches_without_reading
+
+fn keep_up(edit tablet: Client, habit: Habit, climb: Int) {
+  match habit {
+    :suggests => _ = ask_until_revoked(edit tablet, "suggest {climb}")
+    :lists => _ = ask_until_revoked(edit tablet, "list 160 {climb}")
+    :lists_reachable => _ = ask_until_revoked(edit tablet, "list 60 reachable")
+    :lists_holds => _ = ask_until_revoked(edit tablet, "holds")
+    :shows_versions => _ = ask_until_revoked(edit tablet, "show {climb} 1")
+    :lists_ascents => _ = ask_until_revoked(edit tablet, "ascents {climb}")
+    :finds_chains => {
+      loop {
+        tablet.say("chain {climb} 400\n")
+        if tablet.line() == "err denied" { return }
+      }
+    }
+    :watches => send_and_read(edit tablet, "watch 160\n", after: 0s)
+    :watches_reachable => send_and_read(edit tablet, "watch 160 reachable\n", after: 0s)
+    :lists_without_reading => send_and_read(edit tablet, "list 160\n".repeat(2_000), after: 40s)
+    :watches_without_reading => send_and_read(edit tablet, "watch 160\n", after: 40s)
+  }
+}
+
+fn send_and_read(edit tablet: Client, requests: Str, after: Duration) {
+  tablet.say(requests)
+  _ = tasks.sleep(after)
+  tablet.read_until_revoked()
+}
+
+fn work_beside(edit staff: Client, port: net.Port, habit: Habit) {
+  var sign_ins = List<Text>()
+  for i in 0..10 { sign_ins.push(staff.enroll("{habit.name}_{i}")) }
+  _ = tasks.all(
+    () => {
+      // Staff come and go while the members are still arriving.
+      for i in 0..10 {
+        _ = staff.enroll("{habit.name}_idle_{i}")
+        _ = tasks.sleep(1s)
+        revoke_in_time(port, "{habit.name}_idle_{i}")
+      }
+
+      turn_shared_hold(edit staff, 4)
+      for i in 0..sign_ins.size { revoke_in_time(port, "{habit.name}_{i}") }
+    },
+    () => tasks.each_index(sign_ins.size * share, i => {
+      _ = tasks.sleep(10ms * i)
+      var tablet = connect(port, sign_ins[i / share])
+      keep_up(edit tablet, habit, i + 1)
+    }),
+  )
+}
+
+fn main() {
+  port = settings.port("PORT") else panic("PORT isn't set")
+  server = start_server(port)
+  var staff = connect(port, "staff {staff_token}")
+  fill_and_reset(edit staff, port)
+  for habit in Habit.all {
+    Console.print("every member {habit.name}")
+    work_beside(edit staff, port, habit)
+  }
+
+  if exec.stop(server, :term, 20s) is not :exited(0) { panic("the server didn't stop cleanly") }
+}
