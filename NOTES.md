@@ -16,7 +16,7 @@ None.
 10. A commit does exactly what its preview showed, or nothing. No viewer's synced list, saved version or crash ever shows half of one.
 11. Planning changes no real hold, climb or live list.
 12. When I ask for `reachable`, no climb in that listing or those pushes is `too_far` or `broken`, and my synced list has just the climbs that I can reach. Without the word, none is left out.
-13. Members' connections never keep staff from signing in, revoking someone or changing the wall.
+13. Members' connections and reads never keep staff from signing in, revoking someone or changing the wall.
 
 ## Other rules
 - The author invites a climb's editors. Only the author can edit it while one of its holds is moved, turned or gone.
@@ -54,5 +54,6 @@ None.
 - A member may send 2,000 writes at once, and 2,000 more a day. Past that they get `err busy`. Rejected writes count, and a restart gives the allowance back.
 - A member's token may have 50 connections open at once. Signing in on another gets `err busy`. Staff have no such limit.
 - A member's connection takes up room until its last reply has been sent, even if its token has been revoked or replaced.
+- Members' reads and pushes wait their turn, for as long as it takes, and then see the wall as it is by then. A `suggest` waits only for other `suggest`s, and `show` and `ascents` only for each other. Staff don't wait in those queues. A read that's still waiting when the server shuts down may get `err busy`.
 - A client has 30 seconds to begin signing in, and 30 to finish any line. It's dropped after 30 minutes of silence unless it's watching, or if it reads nothing for a minute while the server waits to send.
 - Other writes wait while a hold's climbs are rechecked. That takes 3 to 4 seconds if all 10,000 use the hold and have 100 holds each. Committing a change to every hold of that wall takes 2 to 6 seconds, and previewing it about 2 at most.

@@ -173,6 +173,7 @@ Before a change is saved, the server checks that each hold and climb that it alt
 
 ### Only tested
 - Signing in, timeouts, quotas, the limits on members' writes and connections, and the room that's kept for staff.
+- That members' reads don't hold up the staff, or make their changes fail.
 - That a revoked or replaced token can no longer read or watch.
 - That tokens aren't saved or logged, and that no reply to others depends on one.
 - Parsing requests, wording the lines, and what `holds`, `show` and `ascents` put on a page.
@@ -181,4 +182,4 @@ Before a change is saved, the server checks that each hold and climb that it alt
 - That the plan has only the holds that would end up different, that `discard` empties it, that a planned id isn't given again, and that no other listing shows the plan.
 - That the names in old data are found before the first request, and that its other names are left free.
 
-src/model.tests compares the server's replies, suggestions, previews and live lists with a plain model, on generated steps, and src/people.tests does so for names and tokens. That file, src/main.tests and src/reset.tests have races, crashes and failing disks, and src/reachable.tests has races and slow viewers. The scripts in test/ run the built server at its limits.
+src/model.tests compares the server's replies, suggestions, previews and live lists with a plain model, on generated steps, and src/people.tests does so for names and tokens. That file, src/main.tests and src/reset.tests have races, crashes and failing disks, and src/reachable.tests has races and slow viewers. The scripts in test/ run the built server at its limits. Those in slow/ do so under members' load, and take minutes, so the gate leaves them out. Build one with `stet build slow/NAME.stet -o FILE`, and run it in an empty folder, with the server's path in PROGRAM and a free port in PORT.

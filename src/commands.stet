@@ -250,7 +250,8 @@ pub fn suggestion_is_kept(
   climb = state.climbs.get(id) else return true
   author = Caller.member(climb.author, token)
   if not state.admits(author) { return true }
-  offered = queries.suggestions(state, climb)
+  search = queries.Search(state, id) catch _ { return false }
+  offered = search.suggestions()
   taken = offered.get(at) else return true
 
   accept = MemberCommand.accept(id, climb.version, taken.replaced, taken.id, taken.hold)

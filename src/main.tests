@@ -662,6 +662,24 @@ test "when a hold moves just as an editor drops it, the edit comes first or not 
   })
 }
 
+test "members who read at once each get their turn, even after one who is refused" {
+  with_ladder(() => {
+    _ = join("cy")
+    _ = send("sam", "remove 2")
+    request = each("suggest 1", "chain 1 300", "show 1 1")
+    expected = send("sam", request)
+    replies = simulate(only: [], () => {
+      tasks.all(
+        () => send("ann", request.replace_first("1", "9")),
+        () => send("bo", request),
+        () => send("cy", request),
+      )
+    })
+
+    expect replies == ("err no_climb", expected, expected)
+  })
+}
+
 // Returns the last line that was pushed about climb 1.
 fn last_pushed(pushed: Str) -> Text {
   pushed.lines().last_where(line => line.starts_with("* climb 1 ")) else panic("there's none")

@@ -8,13 +8,17 @@ import ./wall { Angle, Coordinate, Hold, HoldId, Kind, Point, Span }
 
 pub type SignIn = staff(token: Text) | member(name: Name, token: Text)
 
-pub type Request = query(Query) | command(Command) | watch(Span, Filter) | unwatch
+pub type Request =
+  | query(Query)
+  | suggest(ClimbId)
+  | command(Command)
+  | watch(Span, Filter)
+  | unwatch
 
 pub type Query =
   | holds
   | list(span: Span, filter: Filter, after: ClimbId?)
   | chain(climb: ClimbId, span: Span)
-  | suggest(climb: ClimbId)
   | show(climb: ClimbId, version: Version)
   | ascents(climb: ClimbId, after: (Version, Name)?)
   | preview
@@ -66,7 +70,7 @@ pub fn parse(line: [u8]) -> Request {
       :query(:list(span, filter, if words.is_empty() { none } else { words.climb_id() }))
     }
     "chain" => :query(:chain(words.climb_id(), words.span()))
-    "suggest" => :query(:suggest(words.climb_id()))
+    "suggest" => :suggest(words.climb_id())
     "show" => :query(:show(words.climb_id(), words.version()))
     "ascents" => {
       climb = words.climb_id()

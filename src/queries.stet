@@ -9,7 +9,7 @@ import ./rejection { Rejection }
 import ./route { Filter, Route, Status }
 import ./state { AscentKey, State }
 import ./substitutes { Suggestion }
-import ./wall { Span }
+import ./wall { Hold, HoldId, Span }
 
 const page_size = 200
 
@@ -25,12 +25,6 @@ pub fn run(state: State, caller: Caller, query: Query) -> Text {
     :chain(id, span) => {
       chain = state.climb(id).route.chain(span) else fail Rejection.unreachable
       "ok {lines.ids(chain)}"
-    }
-    :suggest(id) => {
-      climb = state.climb(id)
-      lines.listing(
-        suggestions(state, climb).map(each => lines.substitute(id, climb.version, each))
-      )
     }
     :show(id, version) => lines.listing(lines.snapshot(id, version, state.snapshot(id, version)))
     :ascents(id, after) => {
@@ -106,24 +100,39 @@ fn page_of_climbs(state: State, span: Span, filter: Filter, after: ClimbId?) -> 
   page
 }
 
-pub fn suggestions(state: State, climb: Climb) -> List<Suggestion> {
+// A copy of all that `suggest` needs from the state.
+pub type Search { id: ClimbId, climb: Climb, wall: List<(HoldId, Hold)> }
+
+pub fn Search.new(state: State, id: ClimbId) -> Search {
+  claim succeeds == (state.climbs.row(id) is not none)
+  claim if succeeds {
+    state.climbs.row(id) == result.climb and result.wall == state.holds.entries()
+  }
+
+  Search { id, climb: state.climb(id), wall: state.holds.all().to_list() }
+}
+
+pub fn Search.run(self) -> Text {
+  lines.listing(@suggestions().map(each => lines.substitute(@id, @climb.version, each)))
+}
+
+pub fn Search.suggestions(self) -> List<Suggestion> {
   claim every each in result {
-    climb.has_room_for(each.id, each.replaced)
-      and state.holds.row(each.id) == each.hold
-      and each.shows_span_for(climb.route)
+    @climb.has_room_for(each.id, each.replaced)
+      and @wall.has((each.id, each.hold))
+      and each.shows_span_for(@climb.route)
   }
 
   // A changed hold is offered a substitute whenever there's one nearby.
-  claim every chosen in climb.changed_holds() {
-    every (id, hold) in state.holds.entries() {
-      if substitutes.is_candidate(climb.route, chosen, id, hold) {
+  claim every chosen in @climb.changed_holds() {
+    every (id, hold) in @wall {
+      if substitutes.is_candidate(@climb.route, chosen, id, hold) {
         any each in result { each.replaced == chosen.id }
       }
     }
   }
 
-  wall = state.holds.all().to_list()
-  as_chosen = Route(climb.chosen)
-  climb.changed_holds()
-    .flat_map(chosen => substitutes.suggest(climb.route, as_chosen, chosen, wall))
+  as_chosen = Route(@climb.chosen)
+  @climb.changed_holds()
+    .flat_map(chosen => substitutes.suggest(@climb.route, as_chosen, chosen, @wall))
 }

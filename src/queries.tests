@@ -85,7 +85,7 @@ test "however many holds are swapped in place, the best substitute for each keep
     swapped.push(holds[i])
   }
 
-  offered = suggestions(state, state.climb(id))
+  offered = Search(state, id).suggestions()
   for hold in swapped {
     best = offered.first_where(offer => offer.replaced == hold) else panic("none was offered")
     mended = as_set.replacing(hold, Slot { id: best.id, hold: best.hold })

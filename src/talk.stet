@@ -6,19 +6,17 @@ import net
 import server/auth_throttle
 import server/config
 import server/listener
-import server/marks
 import server/rate
 import server/rules
 import server/slots
-import server/store
 import ./commands
 import ./feed { Feed }
 import ./lines
 import ./people { Caller }
 import ./protocol
-import ./queries
+import ./reading { read_as }
 import ./rejection { Rejection }
-import ./state { State, database }
+import ./state { database }
 
 const max_line_size = 4_096
 const signed_in_idle_timeout = 30m
@@ -38,6 +36,7 @@ pub const options: listener.Options = listener.Options {
   request_read_timeout: 30s,
   shutdown_timeout: 4s,
   files_per_connection: 0,
+  queues_new_callers: false,  // or staff would wait in line behind busy members to sign in
 
   // Two in three may be members', at 1 MB each. Of the rest, only the staff's use much.
   memory_per_connection: (2 << 20) / 3,
@@ -164,16 +163,6 @@ fn verified<T: Owned>(take outcome: auth_throttle.Outcome<T>) -> T {
   }
 }
 
-fn read_as<T: Copy + Owned>(
-  caller: Caller,
-  view: pure fn(State) -> T fails Rejection allowing marks.Rows,
-) -> T {
-  store.read_state(database.state(), state => {
-    if not state.admits(caller) { fail Rejection.denied }
-    view(state)
-  })
-}
-
 fn respond(caller: Caller, line: [u8], edit live: Feed?) -> Text {
   // This covers the requests that never reach the store. The rest are checked there again.
   if not database.state().admits(caller) { fail Rejection.denied }
@@ -186,7 +175,8 @@ fn respond(caller: Caller, line: [u8], edit live: Feed?) -> Text {
       live = none
       "ok"
     }
-    :query(query) => read_as(caller, state => queries.run(state, caller, query))
+    :query(query) => reading.answer(caller, query)
+    :suggest(id) => reading.suggest(caller, id)
     :command(command) => {
       if caller is :member(name, _) and not rate.spend(member_writes, name, 1) {
         fail Rejection.busy
