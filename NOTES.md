@@ -56,4 +56,4 @@ None.
 - A member's connection takes up room until its last reply has been sent, even if its token has been revoked or replaced.
 - Members' reads and pushes wait their turn, for as long as it takes, and then see the wall as it is by then. A `suggest` waits only for other `suggest`s, and `show` and `ascents` only for each other. Staff don't wait in those queues. A read that's still waiting when the server shuts down may get `err busy`.
 - A client has 30 seconds to begin signing in, and 30 to finish any line. It's dropped after 30 minutes of silence unless it's watching, or if it reads nothing for a minute while the server waits to send.
-- Other writes wait while a hold's climbs are rechecked. That takes 3 to 4 seconds if all 10,000 use the hold and have 100 holds each. Committing a change to every hold of that wall takes 2 to 6 seconds, and previewing it about 2 at most.
+- Other writes wait while a hold's climbs are rechecked. These times are measurements and not promises. It took 1 to 7 seconds when all 10,000 used the hold and had 100 holds each. Committing a change to every hold of that wall took 2 to 6 seconds, previewing it about 2, and a restart up to a minute.

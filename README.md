@@ -6,7 +6,7 @@ A TCP server that mirrors a gym's wall of holds and the climbs that members inve
     export STAFF_TOKENS=sam:$(od -An -N16 -tx1 /dev/urandom | tr -d ' ')
     DATA=data tmp/main --listen 127.0.0.1:7000
 
-STAFF_TOKENS is `name:token` pairs with commas between them, and DATA is the folder to save in. Connections aren't encrypted, so use a network that you trust or a TLS proxy. For a wall with 10,000 climbs of 100 holds, allow 1 GB of memory. With much less, changing a hold that they all use drops the connection and changes nothing. Each viewer who watches with `reachable` and can reach all 10,000 adds about 0.3 MB.
+STAFF_TOKENS is `name:token` pairs with commas between them, and DATA is the folder to save in. Connections aren't encrypted, so use a network that you trust or a TLS proxy. For a wall with 10,000 climbs of 100 holds, allow 1 GB of memory. With much less, changing a hold that they all use drops the connection and changes nothing. Allow 2 GB if more than 200 viewers watch that wall with `reachable`. Each keeps a bit for every climb that was ever set, and 500 of them took under 10 MB in all. Such sizes, and the times on that wall here and in NOTES.md, are measurements and not promises.
 
 Members may have 512 connections between them for each GB of memory, up to half of the limit on open files (`ulimit -Hn`). One who finds no room gets `err busy` at sign-in. Half as many again, and at least eight, are kept for staff and for clients who have yet to sign in. Nobody who has signed in is cut off to make room. The memory is what STET_MEMORY gives, as in `STET_MEMORY=1G`, or else the container's or the machine's.
 

@@ -1,6 +1,7 @@
 // A viewer's live list: first everything that's on the wall, and then whatever changes.
 part proofs/feed
 
+import bitset { BitSet }
 import ./climb { Climb, ClimbId }
 import ./news { Stamp, Subject }
 import ./reach
@@ -46,8 +47,8 @@ pub type Feed {
   span: Span,
   filter: Filter,
   began: Stamp,
-  sent: Stamp? = none,          // This is none until the first batch.
-  shown: Set<ClimbId> = Set(),  // The climbs on the viewer's list. It's kept only for `:reachable`.
+  sent: Stamp? = none,       // This is none until the first batch.
+  shown: BitSet = BitSet(),  // The climbs on the viewer's list. It's kept only for `:reachable`.
 }
 
 pub fn Feed.new(state: State, span: Span, filter: Filter) -> Feed {
@@ -69,7 +70,9 @@ spec fn Feed.may_skip(self, state: State, subject: Subject) -> Bool {
   }
 }
 
-fn Feed.has_left_out(self, id: ClimbId) -> Bool { @filter is :reachable and not @shown.has(id) }
+fn Feed.has_left_out(self, id: ClimbId) -> Bool {
+  @filter is :reachable and not @shown.has(Int(id))
+}
 
 // Returns the next updates to push.
 pub fn Feed.next_batch(self, state: State) -> Batch {
@@ -89,7 +92,7 @@ pub fn Feed.next_batch(self, state: State) -> Batch {
       match update {
         :hold(_, _) => true
         :climb(_, some((_, status))) => status is not :too_far | :broken
-        :climb(id, none) => @shown.has(id)
+        :climb(id, none) => @shown.has(Int(id))
       }
     }
   }
@@ -142,7 +145,7 @@ pub fn Feed.advance(edit self, receipt: Receipt) {
   claim @sent == receipt.through
   claim if @filter is :reachable {
     every id: ClimbId {
-      @shown.has(id) == receipt.leaves_shown(id, (old @shown).has(id))
+      @shown.has(Int(id)) == receipt.leaves_shown(id, (old @shown).has(Int(id)))
     }
   }
 
@@ -150,7 +153,7 @@ pub fn Feed.advance(edit self, receipt: Receipt) {
   if @filter is :everything { return }
   for mention in receipt.mentions {
     :climb(id) = mention.subject else continue
-    if mention.is_gone { @shown.swap_remove(id) } else { @shown.add(id) }
+    if mention.is_gone { @shown.remove(Int(id)) } else { @shown.add(Size(Int(id))) }
   }
 }
 

@@ -48,7 +48,7 @@ spec fn Feed.covers(self, state: State, heard: Update) -> Bool {
 
 // A feed that leaves climbs out knows which ones the viewer has.
 spec fn Feed.remembers(self, heard: Update) -> Bool {
-  if @filter is :reachable and heard is :climb(id, now) { @shown.has(id) == (now is not none) }
+  if @filter is :reachable and heard is :climb(id, now) { @shown.has(Int(id)) == (now is not none) }
 }
 
 proof fn change_is_covered(feed: Feed, earlier: State, later: State, heard: Update) {
