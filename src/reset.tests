@@ -155,8 +155,26 @@ test "restoring a hold at once drops what was planned for it" {
   with_gym(_ => {
     _ = send("sam", "remove 4")
     plan(["restore 4", "move 4 0 0"])
-    expect send("sam", "restore 4") == "ok 1\naffected 2 version=3 needs=124"
+    expect send("sam", "restore 4")
+      == "ok 2\naffected 2 version=3 needs=124\nunplanned hold 4 crimp 0 0 45"
     expect preview().1 == "ok 1\nplan MARK"
+  })
+}
+
+test "a plain command says what it drops from the plan, unless it does just what was planned" {
+  with_gym(_ => {
+    expect send("ann", "retire 2") == "ok"
+    plan(["remove 2", "move 4 140 120"])
+    expect send("sam", "turn 2 0") == "ok 0"
+    expect send("sam", "turn 2 5") == "ok 2\naffected 1 version=2 needs=120\nunplanned hold 2 gone"
+    expect preview().1 == "ok 2\nplan MARK\nhold 4 crimp 140 120 45"
+    expect send("sam", "turn 2 10") == "ok 1\naffected 1 version=3 needs=120"
+
+    expect send("sam", "turn 4 50") == "ok 1\nunplanned hold 4 crimp 140 120 45"
+    plan(["remove 4"])
+    expect send("sam", "remove 4") == "ok 0"
+    plan(["restore 4", "move 4 150 120"])
+    expect send("sam", "restore 4") == "ok 1\nunplanned hold 4 crimp 150 120 50"
   })
 }
 
