@@ -133,8 +133,21 @@ spec fn chooses_holds(command: Command, id: ClimbId, version: Version) -> Bool {
     and (named, seen) == (id, version)
 }
 
+spec fn tells_of_cancelled_work(reply: Str, before: State, after: State) -> Bool {
+  every id: HoldId {
+    if before.plan.row(id) is some(planned) and after.as_planned(id) != planned {
+      reply.ends_with(lines.unplanned(id, planned))
+    }
+  }
+}
+
 fn run_for_staff(edit state: State, command: StaffCommand) -> Text {
   claim if succeeds { state.stays_valid(old state) }
+
+  // **Planned work.** No other command cancels any without ending its reply with what that was.
+  claim if succeeds and command is not :plan(_) | :discard {
+    tells_of_cancelled_work(result, old state, state)
+  }
 
   if state.actor is not some(:staff) { fail Rejection.forbidden }
   match command {

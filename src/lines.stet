@@ -57,6 +57,9 @@ pub fn affected(id: ClimbId, rechecked: Climb) -> Text {
   outcome(id, rechecked.version, rechecked.route.span_needed())
 }
 
+// Tells the staff what had been planned for a hold, until their change to it.
+pub fn unplanned(id: HoldId, planned: Hold?) -> Text { "unplanned {hold(id, planned)}" }
+
 fn outcome(id: ClimbId, version: Version, needs: Span?) -> Text {
   "affected {id} version={version} needs={span_or_dash(needs)}"
 }

@@ -191,10 +191,17 @@ fn put(edit wall: Map<Int, ModelHold>, id: Int, now: ModelHold?) {
 
 fn Model.change_wall(edit self, step: WallStep) -> Text {
   (id, now) = @outcome(step, @wall)
+  previewed = @preview_lines().filter(line => line.starts_with("hold "))
   if now != @wall.get(id) { put(edit @planned_wall, id, now) }
   @past_walls.push(@wall)
   put(edit @wall, id, now)
-  if step is :place(_, _, _, _) { "ok {id}" } else { listing(@note_versions()) }
+  if step is :place(_, _, _, _) { return "ok {id}" }
+
+  // Whatever has left the preview without being done has to be mentioned.
+  affected = @note_versions()
+  accounted_for = @preview_lines() + [@hold_line(id)]
+  cancelled = previewed.filter(line => not accounted_for.has(line))
+  listing(affected + cancelled.map(line => "unplanned {line}"))
 }
 
 // ## Resets
@@ -565,5 +572,21 @@ test "resets agree with the plain model" (resets: List<Reset>) with scenarios {
     }
 
     for number in 1..=model.climbs.size { model.expect_history(number) }
+  })
+}
+
+test "plain commands on planned holds agree with the plain model" (
+  planned: [WallStep; 8],
+  plain: [WallStep; 8],
+) with scenarios {
+  set_time_limit(120s)
+  with_server(() => {
+    var model = open_gym()
+    model.take_step(:at_once(:remove(2)))
+    for step in planned { model.take_step(:plan(step)) }
+    for step in plain {
+      model.take_step(:at_once(step))
+      model.expect_preview()
+    }
   })
 }
