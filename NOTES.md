@@ -17,6 +17,7 @@ None.
 11. Planning changes no real hold, climb or live list.
 12. When I ask for `reachable`, no climb in that listing or those pushes is `too_far` or `broken`, and my synced list has just the climbs that I can reach. Without the word, none is left out.
 13. Members' connections and reads never keep staff from signing in, revoking someone or changing the wall.
+14. No plain command cancels planned work without saying what it cancelled.
 
 ## Other rules
 - The author invites a climb's editors. Only the author can edit it while one of its holds is moved, turned or gone.

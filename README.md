@@ -62,7 +62,7 @@ Lengths are whole centimeters, with X and Y from 0 to 10,000, and an ANGLE is 0 
 | | `reissue NAME` | A new token for a member who has lost their tablet, or was revoked and has come back. It replaces any that they had |
 | | `revoke NAME` | |
 | | `place KIND X Y ANGLE` | The hold's id |
-| | `move HOLD X Y`, `turn HOLD ANGLE`, `remove HOLD`, `restore HOLD` | A listing of the affected climbs |
+| | `move HOLD X Y`, `turn HOLD ANGLE`, `remove HOLD`, `restore HOLD` | A listing of the affected climbs, and then an `unplanned` line if it cancelled planned work |
 | | `plan`, and then any of those five | The hold's id, for `plan place` |
 | | `discard` | |
 | | `preview` | A listing of the mark, the plan's holds and the climbs that use them |
@@ -111,7 +111,14 @@ The gym has one plan, which all staff share and which survives crashes. `plan` i
          ok 1
          affected 1 version=2 needs=300
 
-`version` and `needs` are what the climb would have, `was` is the span that it needs now, and `-` means broken. `commit` gives `err stale`, and keeps the plan, if the plan or the affected climbs have changed since that preview. Then preview again. Plain commands still act at once, and one that changes a hold drops it from the plan.
+`version` and `needs` are what the climb would have, `was` is the span that it needs now, and `-` means broken. `commit` gives `err stale`, and keeps the plan, if the plan or the affected climbs have changed since that preview. Then preview again. Plain commands still act at once, and one that changes a hold drops it from the plan. Unless that leaves the hold just as it was planned, the listing then ends with `unplanned` and the line that `preview` had for the hold:
+
+    sam> plan remove 2
+         ok
+    sam> turn 2 5
+         ok 2
+         affected 1 version=2 needs=120
+         unplanned hold 2 gone
 
 ## What's proved
 **Reach**
@@ -128,6 +135,7 @@ The gym has one plan, which all staff share and which survives crashes. `plan` i
 **Resets**
 - `plan` and `discard` change no hold, climb, version or ascent. Only staff get a preview.
 - A planned command that succeeds changes at most one hold of the planned wall.
+- If a staff command other than `plan` or `discard` cancels what was planned for a hold, its reply ends with that hold's `unplanned` line. That there's no such line otherwise is only tested, and so is the line's wording.
 - `commit` goes through exactly when staff send it with the mark that a preview would now give, and the planned wall has 5,000 holds or fewer. Counting those holds is only tested.
 - The wall is then as it was planned, and the plan is empty. Each climb that uses a hold of the plan has one new version, and the others are left alone.
 - A commit does just what a preview showed, or nothing, if the plan hasn't changed since and the same climbs are affected, at the same versions. Otherwise it should get `err stale`, but that depends on the mark, which is only tested: it's a hash that has to change when any of those does, and not otherwise.
@@ -162,7 +170,7 @@ The gym has one plan, which all staff share and which survives crashes. `plan` i
 - If nothing has changed since `suggest`, the author can accept any one suggestion, and the climb then needs the span that it showed. Accepting one makes the rest stale, even those for other holds.
 
 ### Where the proofs stop
-They begin at a parsed request from a caller who has signed in, and end before the reply is worded. A request that they say succeeds can still be refused if the member is writing too fast, or if the store fails.
+They begin at a parsed request from a caller who has signed in, and end before the reply is worded, apart from where the `unplanned` line goes. A request that they say succeeds can still be refused if the member is writing too fast, or if the store fails.
 
 For `move`, `turn`, `remove`, `restore`, `plan`, `watch`, `list`, `chain`, `suggest`, `enroll`, `reissue` and `revoke`, it's only tested that the proved code gets the request's own arguments, and that the reply carries its answer. So it's only tested that `move` puts the hold that you named at the X and Y that you gave, or that `revoke` acts on the name that you gave.
 

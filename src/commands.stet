@@ -174,7 +174,7 @@ fn run_for_staff(edit state: State, command: StaffCommand) -> Text {
     :commit(mark) => {
       if mark != preview.basis_of(state).mark() { fail Rejection.stale }
       affected = state.commit_plan()
-      list_affected(state, affected)
+      lines.listing(affected_lines(state, affected))
     }
   }
 }
@@ -195,6 +195,7 @@ fn change_plan(edit state: State, command: WallCommand) -> Text {
 
 fn change_wall(edit state: State, command: WallCommand) -> Text {
   claim if succeeds { state.stays_valid(old state) }
+  claim if succeeds { tells_of_cancelled_work(result, old state, state) }
 
   match command {
     :place(hold) => "ok {state.place_hold(hold)}"
@@ -202,19 +203,31 @@ fn change_wall(edit state: State, command: WallCommand) -> Text {
     :turn(id, angle) => change_hold(edit state, id, Hold { ..state.hold(id), angle })
     :remove(id) => change_hold(edit state, id, none)
     :restore(id) => {
+      planned = state.plan.get(id)
       affected = state.restore_hold(id)
-      list_affected(state, affected)
+      report_change(state, id, planned, affected)
     }
   }
 }
 
 fn change_hold(edit state: State, id: HoldId, now: Hold?) -> Text {
+  planned = state.plan.get(id)
   affected = state.change_hold(id, now)
-  list_affected(state, affected)
+  report_change(state, id, planned, affected)
 }
 
-fn list_affected(state: State, affected: [ClimbId]) -> Text {
-  lines.listing(affected.map(climb => lines.affected(climb, state.climb(climb))))
+// `planned` is the hold's entry in the plan before the change, if it had one.
+fn report_change(state: State, id: HoldId, planned: Hold??, affected: [ClimbId]) -> Text {
+  var items = affected_lines(state, affected)
+  if planned is some(hold) and state.find_planned(id) != hold {
+    items.push(lines.unplanned(id, hold))
+  }
+
+  lines.listing(items)
+}
+
+fn affected_lines(state: State, affected: [ClimbId]) -> List<Text> {
+  affected.map(climb => lines.affected(climb, state.climb(climb)))
 }
 
 fn run_for_member(edit state: State, command: MemberCommand, now: Moment) -> Text {

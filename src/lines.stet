@@ -9,6 +9,8 @@ import ./wall { Hold, HoldId, Span }
 
 // A reply of several lines begins with their number.
 pub fn listing(items: [Text]) -> Text {
+  claim if items.last() is some(last) { result.ends_with(last) }
+
   var reply = "ok {items.size}"
   for item in items { reply.add("\n{item}") }
   reply

@@ -6,7 +6,7 @@ pub spec fn State.as_planned(self, id: HoldId) -> Hold? {
   if @plan.row(id) is some(planned) { planned } else { @holds.row(id) }
 }
 
-fn State.find_planned(self, id: HoldId) -> Hold? {
+pub fn State.find_planned(self, id: HoldId) -> Hold? {
   if @plan.get(id) is some(planned) { planned } else { @holds.get(id) }
 }
 

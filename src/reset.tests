@@ -282,7 +282,7 @@ fn remove_a_cracked_hold() {
   plan(["move 4 130 100", "turn 2 90"])
   first_mark = new_mark()
   expect send("sam", "remove 4")
-    == "ok 2\naffected 2 version=4 needs=-\naffected 4 version=4 needs=-"
+    == "ok 3\naffected 2 version=4 needs=-\naffected 4 version=4 needs=-\nunplanned hold 4 crimp 130 100 45"
   expect commit(first_mark) == "err stale"
 
   (mark, shown) = preview()
