@@ -52,7 +52,7 @@ None.
 - There's room for 5,000 holds, 50,000 members and 10,000 climbs, with up to 500 for one author. A climb has up to 100 holds and 20 editors.
 - Revoked names don't count toward the 50,000. At that limit, `enroll` of a new name and `reissue` of a revoked one get `err full`. A used name still gets `err taken`, and a current member can still have a new token.
 - History is kept for good. A member who uses all of their writes adds up to 30 MB a day on disk, and each retired climb keeps about 250 bytes of memory.
-- A member may send 2,000 writes at once, and 2,000 more a day. Past that they get `err busy`. Rejected writes count, and a restart gives the allowance back.
+- A member's token may send 2,000 writes at once, and 2,000 more a day. Past that they get `err busy`. Rejected writes count, and signing in again gives none back. A reissued token starts with the whole allowance, and a restart gives it back.
 - A member's token may have 50 connections open at once. Signing in on another gets `err busy`. Staff have no such limit.
 - A member's connection takes up room until its last reply has been sent, even if its token has been revoked or replaced.
 - Members' reads and pushes wait their turn, for as long as it takes, and then see the wall as it is by then. A `suggest` waits only for other `suggest`s, and `show` and `ascents` only for each other. Staff don't wait in those queues. A read that's still waiting when the server shuts down may get `err busy`.

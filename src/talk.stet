@@ -21,7 +21,8 @@ import ./state { database }
 const max_line_size = 4_096
 const signed_in_idle_timeout = 30m
 
-// History is never removed, so this limits how fast one member can fill the disk.
+// History is never removed, so this limits how fast one member can fill the disk. It goes by token,
+// so that whoever has a lost tablet can't use up its owner's writes.
 const member_writes = rate.Rate { name: "member writes", n: 2_000, per: 24h, burst: 2_000 }
 
 // A viewer may stay for good, so without this one member could take all of the members' room. It
@@ -178,7 +179,7 @@ fn respond(caller: Caller, line: [u8], edit live: Feed?) -> Text {
     :query(query) => reading.answer(caller, query)
     :suggest(id) => reading.suggest(caller, id)
     :command(command) => {
-      if caller is :member(name, _) and not rate.spend(member_writes, name, 1) {
+      if caller is :member(_, token) and not rate.spend(member_writes, codec.hex(token), 1) {
         fail Rejection.busy
       }
 
