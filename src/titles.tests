@@ -1,0 +1,66 @@
+// Which titles are taken, and that those which are saved stay as they are.
+import server/scenarios { close, kill, start }
+import ./scenes { join, send, sign_in_staff, with_disk, with_server }
+
+fn restart() {
+  kill()
+  start([])
+  close("sam")
+  sign_in_staff("sam")
+}
+
+test "a title may have direction marks, but has to have something to see" with scenarios {
+  with_server(() => {
+    _ = join("ann")
+    for id in 1..=2 { expect send("sam", "place jug 0 0 0") == "ok {id}" }
+    ladder = "\u{5e1}\u{5d5}\u{5dc}\u{5dd}\u{200f}"
+    expect send("ann", "set 1,2 {ladder}") == "ok 1"
+    expect send("ann", "set 1,2 \u{1f9d7}\u{200d}\u{2640}\u{fe0f}") == "ok 2"
+    for title in [
+      "\u{200b}",
+      "\u{200f}",
+      "\u{3164}",
+      "\u{200b} \u{200b}",
+      "a\u{202e}b",
+      "{"a".repeat(98)}\u{200f}",
+    ] {
+      expect send("ann", "set 1,2 {title}") == "err bad"
+    }
+
+    expect send("ann", "set 1,2 {"a".repeat(97)}\u{200f}") == "ok 3"
+
+    restart()
+    for request in ["list 160", "show 1 1"] {
+      expect send("sam", request).contains(" title={ladder}\n")
+    }
+  })
+}
+
+// The built server from before blank titles were refused saved these files, less their spare room.
+// Ann set a climb whose title is a zero-width space, and climbed it.
+const old_title: [(Str, [u8])] = embed "../test/old_title/"
+
+test "in old data, a blank title reads as it did, and goes on to new versions" with scenarios {
+  with_disk(old_title, () => {
+    start([])
+    sign_in_staff("sam")
+    expect send("sam", "list 160") == """
+      ok 1
+      climb 1 reachable version=1 needs=120 author=ann editors=- holds=1,2 changed=- title=\u{200b}
+      """
+    expect send("sam", "show 1 1") == """
+      ok 3
+      version 1 1 author=ann title=\u{200b}
+      hold 1 jug 100 0 0
+      hold 2 jug 100 120 0
+      """
+    expect send("sam", "ascents 1") == """
+      ok 1
+      ascent 1 1 ann 2027-01-07T23:18:00.522Z
+      """
+
+    expect send("sam", "move 2 100 130") == "ok 1\naffected 1 version=2 needs=130"
+    restart()
+    expect send("sam", "show 1 2").contains("\nversion 1 2 author=ann title=\u{200b}\n")
+  })
+}

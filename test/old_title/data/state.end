@@ -1,0 +1,2 @@
+
+3902166312 6305 17 2 5324
