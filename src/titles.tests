@@ -1,5 +1,6 @@
 // Which titles are taken, and that those which are saved stay as they are.
 import server/scenarios { close, kill, start }
+import ./protocol
 import ./scenes { join, send, sign_in_staff, with_disk, with_server }
 
 fn restart() {
@@ -34,6 +35,33 @@ test "a title may have direction marks, but has to have something to see" with s
       expect send("sam", request).contains(" title={ladder}\n")
     }
   })
+}
+
+// Unicode's White_Space, and then its Default_Ignorable_Code_Point.
+fn is_blank(code: Int) -> Bool {
+  code is 0x9..=0xd | 0x20 | 0x85 | 0xa0 | 0x1680 | 0x2000..=0x200a | 0x2028 | 0x2029 | 0x202f
+      | 0x205f | 0x3000
+    or code is 0xad | 0x34f | 0x61c | 0x115f | 0x1160 | 0x17b4 | 0x17b5 | 0x180b..=0x180f
+    or code is 0x200b..=0x200f | 0x202a..=0x202e | 0x2060..=0x206f | 0x3164 | 0xfe00..=0xfe0f
+    or code is 0xfeff | 0xffa0 | 0xfff0..=0xfff8 | 0x1bca0..=0x1bca3 | 0x1d173..=0x1d17a
+    or code is 0xe0000..=0xe0fff
+}
+
+fn parsed(title: Str) -> Text? {
+  request = protocol.parse("set 1,2 {title}") catch _ { return none }
+  :command(:member(:set(_, taken))) = request else panic("it's a `set`")
+  taken
+}
+
+test "each character is kept in a title if it's safe, and is enough by itself if it isn't blank" {
+  set_time_limit(120s)
+  for code in 0..=0x10ffff {
+    c = Char.of(u32(code)) else continue
+    is_safe = not c.is_unsafe_to_print() or code is 0x200e | 0x200f | 0x61c
+    inside: Text = "a{c}b"
+    expect parsed(inside) == if is_safe { some(inside) } else { none }
+    expect (parsed("\u{200b}{c}\u{200b}") is not none) == (is_safe and not is_blank(code))
+  }
 }
 
 // The built server from before blank titles were refused saved these files, less their spare room.
