@@ -44,11 +44,11 @@ None.
 - A member has at most one ascent of each version, with the time that it was first recorded. It may be of an old version or a retired climb, but not of a broken version. It's taken on the member's word.
 - Versions never share ascents, even if they have the same holds.
 - A climb's title and author never change. If its author has left, staff may retire it, and anyone may set it afresh.
-- A retired climb can't be brought back. Its versions and ascents can still be read.
+- A retired climb can't be brought back. Its title, versions and ascents can still be read, and nobody can hide them or take back an ascent.
 - When a token is revoked or replaced, its connections end at their next request, or at once if they're watching.
 - A revoked member keeps their climbs, invitations and ascents, in case they come back. Meanwhile `revoke` and `invite` give `err no_member` for their name.
 - In data from before names were kept, a revoked name is taken, and can be reissued, if it's still on a climb (even a retired one), an invitation or an ascent. Otherwise it's free. A retired climb's invitations went with it, so they don't count.
-- A name is 1 to 32 of a-z, 0-9 and _. A title is up to 100 bytes, with no control characters.
+- A name is 1 to 32 of a-z, 0-9 and _.
 - There's room for 5,000 holds, 50,000 members and 10,000 climbs, with up to 500 for one author. A climb has up to 100 holds and 20 editors.
 - Revoked names don't count toward the 50,000. At that limit, `enroll` of a new name and `reissue` of a revoked one get `err full`. A used name still gets `err taken`, and a current member can still have a new token.
 - History is kept for good. A member who uses all of their writes adds up to 30 MB a day on disk, and each retired climb keeps about 250 bytes of memory.

@@ -10,7 +10,7 @@ STAFF_TOKENS is `name:token` pairs with commas between them, and DATA is the fol
 
 Members may have 512 connections between them for each GB of memory, up to half of the limit on open files (`ulimit -Hn`). One who finds no room gets `err busy` at sign-in. Half as many again, and at least eight, are kept for staff and for clients who have yet to sign in. Nobody who has signed in is cut off to make room. The memory is what STET_MEMORY gives, as in `STET_MEMORY=1G`, or else the container's or the machine's.
 
-The first start on data from before `reissue` reads the whole history before it listens, to find the names that are taken. That adds a few seconds for a million ascents. An earlier build won't start on the data afterward, so take a backup first. The same goes for a build from before `plan`, once this one has planned or removed a hold.
+The first start on data from before `reissue` reads the whole history before it listens, to find the names that are taken. That adds a few seconds for a million ascents. An earlier build won't start on the data afterward, so take a backup first. The same goes for a build from before `plan`, once this one has planned or removed a hold, and for one from before direction marks were allowed, once a title has one.
 
 ## An example
 Here are two connections, such as `nc 127.0.0.1 7000` makes. Sam is staff, and Ann is a member.
@@ -81,6 +81,8 @@ Lengths are whole centimeters, with X and Y from 0 to 10,000, and an ANGLE is 0 
 | | `show CLIMB VERSION` | A listing of a heading, and then that version's holds as they were |
 | | `ascents CLIMB [AFTER_VERSION AFTER_NAME]` | A listing of up to 200 ascents |
 
+A TITLE is the rest of the line, less the white space at its ends, and is up to 100 bytes. It can't have control characters, line or paragraph separators, or characters that change the direction of text, except the marks U+200E, U+200F and U+061C. Those are kept as sent, and count toward the 100. A new title made only of white space and Unicode's default-ignorable characters gets `err bad`. That's the only test of whether it can be seen, so some other title may still look blank. Titles that are already saved stay as they are.
+
 A climb is `reachable`, `too_far` for this span, or `broken` if its start or finish is gone. `needs` is the shortest span that it can be done with. `changed` is the holds that staff have changed since they were chosen. The author settles each with `accept`, or all of them with an `edit`, which may keep a moved hold or leave it out.
 
 `watch` pushes every hold and climb, and then each one that changes, with `* hold ID gone` or `* climb ID gone` for one that goes. At each `* synced`, what you have is the wall as it was at one moment. A slow viewer skips to the latest. Clear your list when a new `watch` gets its `ok`.
@@ -111,7 +113,7 @@ The gym has one plan, which all staff share and which survives crashes. `plan` i
          ok 1
          affected 1 version=2 needs=300
 
-`version` and `needs` are what the climb would have, `was` is the span that it needs now, and `-` means broken. `commit` gives `err stale`, and keeps the plan, if the plan or the affected climbs have changed since that preview. Then preview again. Plain commands still act at once, and one that changes a hold drops it from the plan. Unless that leaves the hold just as it was planned, the listing then ends with `unplanned` and the line that `preview` had for the hold:
+`version` and `needs` are what the climb would have, `was` is the span that it needs now, and `-` means broken. `commit` gives `err stale`, and keeps the plan, if the plan or the affected climbs have changed since that preview, even by a member's `set`. Then preview again. Plain commands still act at once, and one that changes a hold drops it from the plan. Unless that leaves the hold just as it was planned, the listing then ends with `unplanned` and the line that `preview` had for the hold:
 
     sam> plan remove 2
          ok
@@ -184,7 +186,7 @@ Before a change is saved, the server checks that each hold and climb that it alt
 - That members' reads don't hold up the staff, or make their changes fail.
 - That a revoked or replaced token can no longer read or watch.
 - That tokens aren't saved or logged, and that no reply to others depends on one.
-- Parsing requests, wording the lines, and what `holds`, `show` and `ascents` put on a page.
+- Parsing requests, the rules for titles, wording the lines, and what `holds`, `show` and `ascents` put on a page.
 - That `place`, `set` and `retire` do as they're asked, that a valid `edit` is accepted, and that a chain has the fewest moves.
 - That confirmed writes survive a crash, and that no crash leaves half of a commit.
 - That the plan has only the holds that would end up different, that `discard` empties it, that a planned id isn't given again, and that no other listing shows the plan.

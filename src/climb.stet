@@ -1,4 +1,5 @@
 // One climb, and the rules for changing it. Other modules can't write its fields.
+import unicode
 import server/store
 import ./people { Name }
 import ./rejection { Rejection }
@@ -13,7 +14,17 @@ pub type Title = Text where is_title(it)
 
 // A title ends a line that other people's tablets read, so it can't have a line break in it.
 fn is_title(text: Str) -> Bool {
-  1 <= text.size <= 100 and not text.char_list().any(c => c.is_unsafe_to_print())
+  1 <= text.size <= 100
+    and not text.char_list().any(c => c.is_unsafe_to_print() and not is_direction_mark(c))
+}
+
+fn is_direction_mark(c: Char) -> Bool { c is '\u{200e}' | '\u{200f}' | '\u{61c}' }
+
+// This rule can't go in Title, since one that's already saved may be blank, and still has to load.
+pub type NewTitle = Title where is_visible(it)
+
+fn is_visible(text: Str) -> Bool {
+  text.char_list().any(c => not c.is_space() and not unicode.is_default_ignorable(c))
 }
 
 pub type Climb {

@@ -1,6 +1,6 @@
 // Parses a line into a request. README.md lists the commands.
 import unicode
-import ./climb { ClimbId, Title, Version }
+import ./climb { ClimbId, NewTitle, Version }
 import ./people { Name }
 import ./rejection { Rejection }
 import ./route { Filter }
@@ -26,7 +26,7 @@ pub type Query =
 pub type Command = staff(StaffCommand) | member(MemberCommand) | retire(climb: ClimbId)
 
 pub type MemberCommand =
-  | set(holds: List<HoldId>, title: Title)
+  | set(holds: List<HoldId>, title: NewTitle)
   | invite(climb: ClimbId, editor: Name)
   | uninvite(climb: ClimbId, editor: Name)
   | revise(climb: ClimbId, seen: Version, holds: List<HoldId>)
@@ -171,9 +171,9 @@ fn Words.hold(edit self) -> Hold {
 }
 
 // A title is the rest of the line.
-fn Words.title(edit self) -> Title {
+fn Words.title(edit self) -> NewTitle {
   rest = replace(edit @rest, "")
-  Title.of(unicode.trim(rest)) else fail Rejection.bad
+  NewTitle.of(unicode.trim(rest)) else fail Rejection.bad
 }
 
 fn parse_number(word: Str) -> Int { word.parse_digits(10) else fail Rejection.bad }
