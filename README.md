@@ -6,7 +6,9 @@ A TCP server that mirrors a gym's wall of holds and the climbs that members inve
     export STAFF_TOKENS=sam:$(od -An -N16 -tx1 /dev/urandom | tr -d ' ')
     DATA=data tmp/main --listen 127.0.0.1:7000
 
-STAFF_TOKENS is `name:token` pairs with commas between them, and DATA is the folder to save in. Connections aren't encrypted, so use a network that you trust or a TLS proxy. For a wall with 10,000 climbs of 100 holds, allow 1 GB of memory. With much less, changing a hold that they all use drops the connection and changes nothing. Allow 2 GB if more than 200 viewers watch that wall with `reachable`. Each keeps a bit for every climb that was ever set, and 500 of them took under 10 MB in all. Such sizes, and the times on that wall here and in NOTES.md, are measurements and not promises.
+STAFF_TOKENS is `name:token` pairs with commas between them, and DATA is the folder to save in. Connections aren't encrypted, so use a network that you trust or a TLS proxy. For a wall with 10,000 climbs of 100 holds, allow 1 GB of memory. With much less, changing a hold that they all use drops the connection and changes nothing. Allow 2 GB if more than 200 viewers watch that wall with `reachable`. Each keeps a bit for every climb that was ever set, and 500 of them took under 10 MB in all.
+
+On that wall, changing a hold that every climb uses took 1 to 7 seconds. Committing a change to every hold took 2 to 6 seconds, previewing it about 2, and a restart up to a minute. A member who uses all of their writes adds up to 30 MB a day on disk, and each retired climb keeps about 250 bytes of memory. These sizes and times are measurements and not promises.
 
 Members may have 512 connections between them for each GB of memory, up to half of the limit on open files (`ulimit -Hn`). One who finds no room gets `err busy` at sign-in. Half as many again, and at least eight, are kept for staff and for clients who have yet to sign in. Nobody who has signed in is cut off to make room. The memory is what STET_MEMORY gives, as in `STET_MEMORY=1G`, or else the container's or the machine's.
 
@@ -91,7 +93,7 @@ With the word `reachable`, `list` and `watch` leave out the climbs that are `too
 
 `restore` puts a removed hold back, with its own id and just as it last stood. A climb that chose it that way no longer counts it as changed, so washing holds needs nothing from the authors.
 
-src/rejection.stet explains the words after `err`, which mean that nothing changed. There are two more: `too_long` for a line over 4,096 bytes, and `down` if the store failed. Those two, `unknown` and `denied` close the connection, and so does `busy` at sign-in. After `err down` or no reply, a write may or may not have been saved, or may still be waiting its turn. So wait a while, and look, before you repeat a `place` or a `set`.
+src/rejection.stet explains the words after `err`, which mean that nothing changed. There are two more: `too_long` for a line over 4,096 bytes, and `down` if the store failed. Those two, `unknown` and `denied` close the connection, and so does `busy` at sign-in. After `err down` or no reply, a write may or may not have been saved, or may still be waiting its turn. So wait a while, and look, before you repeat a `place` or a `set`. A repeat may make a duplicate, which can be removed or retired.
 
 ## Planning a reset
 The gym has one plan, which all staff share and which survives crashes. `plan` in front of a command does it to the wall as planned, and nobody sees that but in a `preview`. `plan restore` goes by the real wall, so it also undoes a planned move, turn or removal. `discard` empties the plan. On the example's wall, before hold 2 was removed:
