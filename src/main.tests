@@ -1,10 +1,12 @@
 // These tests run the real main on a simulated network, disk and clock.
 import tasks
 import server/scenarios {
-  checkpoint, close, count_writes_containing, power_loss, send_sigterm, set_disk_fault, start, wait,
-  write_bytes,
+  checkpoint, count_writes_containing, send_sigterm, set_disk_fault, wait, write_bytes,
 }
-import ./scenes { is_closed, join, receive, send, sign_in_staff, staff_token, with_server }
+import ./scenes {
+  crash_and_restart, is_closed, issue_token, join, receive, reconnect_sam, recover_from_faults,
+  send, sign_in_staff, staff_token, with_server,
+}
 
 with scenarios
 
@@ -81,7 +83,7 @@ test "a token that is revoked or replaced stops working on an open connection" {
     expect send("sam", "revoke ann") == "err no_member"
     expect send("ann", "holds") == "err denied"
 
-    token: Text = send("sam", "reissue bo").trim_prefix("ok ")
+    token = issue_token("reissue bo")
     expect send("bo", "place jug 1 2 3") == "err denied"
     expect send("new tablet", "member bo {token}") == "ok"
   })
@@ -116,7 +118,7 @@ test "a member's token is neither saved nor logged" {
   with_server(() => {
     since = checkpoint()
     first = join("annabel")
-    second: Text = send("sam", "reissue annabel").trim_prefix("ok ")
+    second = issue_token("reissue annabel")
     expect send("new tablet", "member annabel {second}") == "ok"
     expect count_writes_containing("annabel") > 0
     for token in [first, second] {
@@ -157,10 +159,8 @@ test "the holds that staff place survive a power failure" {
     expect send("sam", "place jug 100 50 0") == "ok 1"
     expect send("sam", "place crimp 10000 0 359") == "ok 2"
 
-    power_loss()
-    start([])
-    sign_in_staff("after")
-    expect send("after", "holds") == "ok 2\nhold 1 jug 100 50 0\nhold 2 crimp 10000 0 359"
+    crash_and_restart(loses_power: true)
+    expect send("sam", "holds") == "ok 2\nhold 1 jug 100 50 0\nhold 2 crimp 10000 0 359"
   })
 }
 
@@ -472,10 +472,7 @@ test "an ascent stays with the version that was climbed" {
     expect send("ann", "climbed 1 1") == "ok"
     expect send("bo", "climbed 1 3") == "ok"
 
-    power_loss()
-    start([])
-    close("sam")
-    sign_in_staff("sam")
+    crash_and_restart(loses_power: true)
     expect ascents() == ["1 ann", "1 bo", "3 bo"]
     expect ascents("1 ann") == ["1 bo", "3 bo"]
     expect send("sam", "show 1 1") == as_climbed
@@ -526,8 +523,7 @@ test "a viewer gets the wall and its climbs, and then each change, for their own
     // A silent connection is closed, unless it's watching.
     wait(2h)
     expect is_closed("sam")
-    close("sam")
-    sign_in_staff("sam")
+    reconnect_sam()
 
     _ = send("sam", "move 2 100 40")
     rest =
@@ -718,9 +714,7 @@ test "a change that can't be saved isn't pushed or listed" {
 test "whatever fails, a hold moves along with its climb and its history, and what's confirmed is kept" {
   with_ladder(() => {
     (climbed, moved) = simulate(() => (send("bo", "climbed 1 1"), send("sam", "move 2 100 40")))
-    wait(1m)  // A write whose connection was reset may still be on its way to a slow disk.
-    close("sam")
-    sign_in_staff("sam")
+    recover_from_faults()
 
     has_moved = send("sam", "holds").contains("hold 2 crimp 100 40 0")
     expect has_moved or not moved.starts_with("ok")

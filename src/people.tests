@@ -1,27 +1,18 @@
 // A name belongs to one person for good. These tests run the real main.
 import tasks
-import server/scenarios { close, kill, power_loss, start, wait }
-import ./scenes { is_closed, join, receive, send, sign_in_staff, with_disk, with_server }
+import server/scenarios { close, start, wait }
+import ./scenes {
+  crash_and_restart, is_closed, issue_token, join, receive, recover_from_faults, send,
+  sign_in_staff, token_in, with_disk, with_server, with_server_on,
+}
 
 with scenarios
-
-// Sends `enroll` or `reissue`, and returns the token.
-fn issue(request: Str) -> Text {
-  reply = send("sam", request)
-  reply.strip_prefix("ok ") else panic("{request} gave {reply}")
-}
 
 fn signs_in(name: Str, token: Str) -> Bool {
   reply = send("tablet", "member {name} {token}")
   close("tablet")
   expect reply is "ok" | "err denied"
   reply == "ok"
-}
-
-fn restart() {
-  start([])
-  close("sam")
-  sign_in_staff("sam")
 }
 
 // Ann sets The Ladder and climbs it, and then staff remove its middle hold. Returns her token.
@@ -60,7 +51,7 @@ test "Ann keeps her climb and her ascent through a lost tablet, a revocation and
     first = open_with_ann()
     expect send("sam", "enroll ann") == "err taken"
 
-    second = issue("reissue ann")
+    second = issue_token("reissue ann")
     expect send("ann", "holds") == "err denied"
     expect not signs_in("ann", first)
     expect send("second tablet", "member ann {second}") == "ok"
@@ -68,10 +59,9 @@ test "Ann keeps her climb and her ascent through a lost tablet, a revocation and
 
     expect send("sam", "revoke ann") == "ok"
     other = join("ann2")
-    kill()
-    restart()
+    crash_and_restart()
     expect send("sam", "enroll ann") == "err taken"
-    third = issue("reissue ann")
+    third = issue_token("reissue ann")
     expect not signs_in("ann", second)
     expect send("third tablet", "member ann {third}") == "ok"
     expect send("third tablet", "accept 1 2 2 4 crimp 130 120 45") == "ok 3"
@@ -99,7 +89,7 @@ test "a viewer is cut off at once by a new token, and not by a refused enrollmen
     expect send("ann", "watch 170") == "ok\n* synced"
     expect send("sam", "enroll ann") == "err taken"
     expect not is_closed("ann")
-    _ = issue("reissue ann")
+    _ = issue_token("reissue ann")
     expect receive("ann") == "err denied"
   })
 }
@@ -113,7 +103,7 @@ test "a revoked member can't be invited, but has their invitations when they com
     expect send("sam", "revoke bo") == "ok"
     expect send("ann", "invite 1 bo") == "err no_member"
 
-    expect send("new tablet", "member bo {issue("reissue bo")}") == "ok"
+    expect send("new tablet", "member bo {issue_token("reissue bo")}") == "ok"
     expect send("new tablet", "edit 2 1 1,4,3") == "ok 2"
   })
 }
@@ -135,7 +125,7 @@ test "a new token has the whole allowance of writes, and signing in again gives 
     expect writes_left("ann") == 1_999 and writes_left("bo") == 2_000
     expect send("again", "member ann {token}\nclimbed 1 1") == "ok\nerr busy"
 
-    expect send("new tablet", "member ann {issue("reissue ann")}") == "ok"
+    expect send("new tablet", "member ann {issue_token("reissue ann")}") == "ok"
     expect send("bo", "climbed 1 1") == "err busy"
     expect send("new tablet", "set 1,2 Mine") == "ok 2"
     expect writes_left("new tablet") == 1_999
@@ -153,7 +143,7 @@ test "when two desks enroll one name at once, one gets the token and the other i
 
     replies = [sam, front_desk].sorted()
     expect replies[0] == "err taken"
-    expect signs_in("bo", replies[1].trim_prefix("ok "))
+    expect signs_in("bo", token_in(replies[1]))
   })
 }
 
@@ -161,12 +151,10 @@ test "whatever fails, a revoked name stays taken, and a new one is taken along w
   with_server(() => {
     _ = join("ann")
     (_, enrolled) = simulate(() => (send("sam", "revoke ann"), send("sam", "enroll bo")))
-    wait(1m)  // A write whose connection was reset may still be on its way to a slow disk.
-    close("sam")
-    sign_in_staff("sam")
+    recover_from_faults()
 
     expect send("sam", "enroll ann") == "err taken"
-    if enrolled.strip_prefix("ok ") is some(token) { expect signs_in("bo", token) }
+    if enrolled.starts_with("ok ") { expect signs_in("bo", token_in(enrolled)) }
     was_member = send("sam", "revoke bo") == "ok"
     expect (send("sam", "enroll bo") == "err taken") == was_member
   })
@@ -183,28 +171,21 @@ const cys_token = "890239e1a1f9526408d1a7f02c8e17a9"
 fn expect_old_names() {
   for name in ["al", "bea", "cy", "di"] { expect send("sam", "enroll {name}") == "err taken" }
   expect send("sam", "reissue ed") == "err no_member"
-  expect signs_in("ed", issue("enroll ed"))
+  expect signs_in("ed", issue_token("enroll ed"))
   expect signs_in("cy", cys_token)
   expect send("sam", "revoke di") == "err no_member"
-  expect signs_in("di", issue("reissue di"))
+  expect signs_in("di", issue_token("reissue di"))
 }
 
 test "in old data, a revoked name is taken if it's on a climb, an invitation or an ascent" {
-  with_disk(old_data, () => {
-    start([])
-    sign_in_staff("sam")
-    expect_old_names()
-  })
+  with_server_on(old_data, () => { expect_old_names() })
 }
 
 test "a name from old data stays taken once it's no longer on anything" {
-  with_disk(old_data, () => {
-    start([])
-    sign_in_staff("sam")
+  with_server_on(old_data, () => {
     expect send("cy", "member cy {cys_token}") == "ok"
     expect send("cy", each("uninvite 2 bea", "retire 2")) == "ok"
-    power_loss()
-    restart()
+    crash_and_restart(loses_power: true)
     expect_old_names()
   })
 }
@@ -237,12 +218,12 @@ fn Desk.take_step(edit self, step: Step) {
       if @accounts.has(person) {
         expect send("sam", "enroll {person.name}") == "err taken"
       } else {
-        @accounts[person] = Account { tokens: [issue("enroll {person.name}")] }
+        @accounts[person] = Account { tokens: [issue_token("enroll {person.name}")] }
       }
     }
     :reissue(person) => {
       if edit @accounts.get(person) is some(account) {
-        account.tokens.push(issue("reissue {person.name}"))
+        account.tokens.push(issue_token("reissue {person.name}"))
         account.is_revoked = false
       } else {
         expect send("sam", "reissue {person.name}") == "err no_member"
@@ -253,10 +234,7 @@ fn Desk.take_step(edit self, step: Step) {
       expect send("sam", "revoke {person.name}") == if is_member { "ok" } else { "err no_member" }
       if is_member { @accounts[person].is_revoked = true }
     }
-    :crash(loses_power) => {
-      if loses_power { power_loss() } else { kill() }
-      restart()
-    }
+    :crash(loses_power) => crash_and_restart(loses_power)
   }
 }
 

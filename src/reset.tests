@@ -1,7 +1,10 @@
 // Planning a reset, and putting holds back. These tests run the real main.
 import tasks
-import server/scenarios { close, kill, start, wait }
-import ./scenes { join, preview, receive, send, sign_in_staff, with_disk, with_server }
+import server/scenarios { close }
+import ./scenes {
+  crash_and_restart, join, preview, receive, recover_from_faults, send, sign_in_staff, with_server,
+  with_server_on,
+}
 
 with scenarios
 
@@ -27,12 +30,10 @@ fn watch() {
   expect send("viewer", "watch 160").ends_with("* synced")
 }
 
-// Kills the server and starts it again. Everyone comes back on a new connection.
-fn crash(anns_token: Str) {
-  kill()
-  start([])
-  for connection in ["sam", "ann", "viewer"] { close(connection) }
-  sign_in_staff("sam")
+// After the crash, Ann and the viewer come back too, on new connections.
+fn crash_and_bring_everyone_back(anns_token: Str) {
+  crash_and_restart()
+  for connection in ["ann", "viewer"] { close(connection) }
   expect send("ann", "member ann {anns_token}") == "ok"
   watch()
 }
@@ -47,7 +48,7 @@ test "a hold comes back as it last stood, and is no longer changed for those who
     _ = send("sam", "turn 2 90")
     expect send("ann", "set 2,3 Top Half") == "ok 3"
     _ = send("sam", "remove 2")
-    crash(token)
+    crash_and_bring_everyone_back(token)
 
     expect send("ann", "restore 2") == "err forbidden"
     expect send("sam", "restore 2")
@@ -94,12 +95,12 @@ test "the plan survives a crash, and a discarded hold's id isn't given again" {
   with_gym(token => {
     plan(["remove 2"])
     expect send("sam", "plan place jug 0 0 0") == "ok 5"
-    crash(token)
+    crash_and_bring_everyone_back(token)
     expect send("sam", "plan turn 2 90") == "err no_hold"
     plan(["turn 5 90"])
 
     expect send("sam", "discard") == "ok"
-    crash(token)
+    crash_and_bring_everyone_back(token)
     plan(["turn 2 90"])
     expect send("sam", "plan turn 5 0") == "err no_hold"
     expect send("sam", "place jug 0 0 0") == "ok 6"
@@ -219,7 +220,7 @@ fn commit_in_a_busy_gym(first_mark: Str, token: Str) {
 
   expect send("ann", "climbed 3 1") == "ok"
   expect send("ann", "set 4,1 Down") == "ok 4"
-  crash(token)
+  crash_and_bring_everyone_back(token)
   expect commit(mark) == "ok 2\naffected 1 version=2 needs=300\naffected 3 version=2 needs=-"
   expect receive("viewer") == """
     * hold 2 gone
@@ -251,7 +252,7 @@ fn wash_two_holds(token: Str) {
     affected 2 version=2 needs=-
     affected 4 version=2 needs=-
     """
-  crash(token)
+  crash_and_bring_everyone_back(token)
 
   plan(["restore 1", "restore 4"])
   expect commit(new_mark()) == """
@@ -350,7 +351,7 @@ test "a mark stays good through whatever leaves the plan and its climbs' version
     }
 
     expect commit("guess") == "err stale"
-    crash(token)
+    crash_and_bring_everyone_back(token)
     expect commit(mark) == "ok 1\naffected 1 version=2 needs=140"
   })
 }
@@ -434,9 +435,7 @@ test "whatever fails, a reset is made whole or is still all in the plan" {
     (before, holds_before) = (preview(), send("sam", "holds"))
 
     committed = simulate(() => commit(before.0))
-    wait(1m)  // A write whose connection was reset may still be on its way to a slow disk.
-    close("sam")
-    sign_in_staff("sam")
+    recover_from_faults()
 
     if send("sam", "holds") == holds_before {
       expect not committed.starts_with("ok")
@@ -465,9 +464,7 @@ test "whatever fails, a reset is made whole or is still all in the plan" {
 const old_wall: [(Str, [u8])] = embed "../test/old_wall/"
 
 test "in old data, only a hold that's removed from now on can come back" {
-  with_disk(old_wall, () => {
-    start([])
-    sign_in_staff("sam")
+  with_server_on(old_wall, () => {
     expect preview().1 == "ok 1\nplan MARK"
     expect send("sam", "restore 2") == "err no_hold"
     expect send("sam", "remove 1") == "ok 0"

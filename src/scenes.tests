@@ -1,12 +1,17 @@
 // Helpers for the tests that run the real main.
-import server/scenarios { start, write_bytes }
+import server/scenarios { close, kill, power_loss, start, wait, write_bytes }
 import ./main
 
 pub const staff_token = "0123456789abcdef0123456789abcdef"
 
-// Starts the server, with a member of staff signed in on the connection "sam".
-pub fn with_server(scenario: fn()) {
-  with_disk([], () => {
+// ## Starting and restarting
+
+// Starts a new server, with a member of staff signed in on the connection "sam".
+pub fn with_server(scenario: fn()) { with_server_on([], scenario) }
+
+// Does the same on a disk that has these files.
+pub fn with_server_on(files: [(Str, [u8])], scenario: fn()) {
+  with_disk(files, () => {
     start([])
     sign_in_staff("sam")
     scenario()
@@ -19,6 +24,26 @@ pub fn with_disk(files: [(Str, [u8])], scenario: fn()) {
   scenarios.run(main.main, autostart: false, settings: settings, files: files, scenario)
 }
 
+// Kills the server, or cuts its power, and starts it again. Only Sam signs in again.
+pub fn crash_and_restart(loses_power: Bool = false) {
+  if loses_power { power_loss() } else { kill() }
+  start([])
+  reconnect_sam()
+}
+
+// Call this after a `simulate` with faults, before looking at what was saved.
+pub fn recover_from_faults() {
+  wait(1m)  // A write whose connection was reset may still be on its way to a slow disk.
+  reconnect_sam()
+}
+
+pub fn reconnect_sam() {
+  close("sam")
+  sign_in_staff("sam")
+}
+
+// ## Requests
+
 // Sends a request on the named connection, which stays open. Returns what arrives, which is empty
 // if nothing does.
 pub fn send(connection: Str, request: Str) -> Text {
@@ -27,9 +52,14 @@ pub fn send(connection: Str, request: Str) -> Text {
 
 pub fn sign_in_staff(connection: Str) { expect send(connection, "staff {staff_token}") == "ok" }
 
+// Has Sam send `enroll` or `reissue`, and returns the token.
+pub fn issue_token(request: Str) -> Text { token_in(send("sam", request)) }
+
+pub fn token_in(reply: Str) -> Text { reply.strip_prefix("ok ") else panic("{reply} has no token") }
+
 // Enrolls a member and signs them in on the connection of that name. Returns their token.
 pub fn join(name: Str) -> Text {
-  token: Text = send("sam", "enroll {name}").trim_prefix("ok ")
+  token = issue_token("enroll {name}")
   expect send(name, "member {name} {token}") == "ok"
   token
 }

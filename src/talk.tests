@@ -1,6 +1,6 @@
 // How the server's connections are shared out, whatever members do with theirs.
 import server/scenarios { close, wait, write_bytes }
-import ./scenes { join, send, sign_in_staff, with_server }
+import ./scenes { issue_token, join, send, sign_in_staff, with_server }
 
 type Member = ann | bo
 
@@ -50,7 +50,7 @@ fn Gym.take_step(edit self, step: Step) {
     :guess(member) => expect send(@new_connection(), "member {member.name} guess") == "err denied"
     :reissue(member) => {
       // Whoever has the old token keeps their connections open, but they don't count any more.
-      @accounts[member] = Account { token: send("sam", "reissue {member.name}").trim_prefix("ok ") }
+      @accounts[member] = Account { token: issue_token("reissue {member.name}") }
 
       // With one place left, the steps that follow often meet the limit.
       for i in 1..share { @take_step(:connect(member, i % 2 == 0)) }
@@ -139,7 +139,7 @@ test "only a token's own writes count against it" (steps: [Use; 4]) with scenari
         }
         :reissue(member, after_revoking) => {
           if after_revoking { expect send("sam", "revoke {member.name}") == "ok" }
-          tokens[member] = send("sam", "reissue {member.name}").trim_prefix("ok ")
+          tokens[member] = issue_token("reissue {member.name}")
         }
       }
     }

@@ -1,14 +1,7 @@
 // Which titles are taken, and that those which are saved stay as they are.
-import server/scenarios { close, kill, start }
+import server/scenarios
 import ./protocol
-import ./scenes { join, send, sign_in_staff, with_disk, with_server }
-
-fn restart() {
-  kill()
-  start([])
-  close("sam")
-  sign_in_staff("sam")
-}
+import ./scenes { crash_and_restart, join, send, with_server, with_server_on }
 
 test "a title may have direction marks, but has to have something to see" with scenarios {
   with_server(() => {
@@ -30,7 +23,7 @@ test "a title may have direction marks, but has to have something to see" with s
 
     expect send("ann", "set 1,2 {"a".repeat(97)}\u{200f}") == "ok 3"
 
-    restart()
+    crash_and_restart()
     for request in ["list 160", "show 1 1"] {
       expect send("sam", request).contains(" title={ladder}\n")
     }
@@ -69,9 +62,7 @@ test "each character is kept in a title if it's safe, and is enough by itself if
 const old_title: [(Str, [u8])] = embed "../test/old_title/"
 
 test "in old data, a blank title reads as it did, and goes on to new versions" with scenarios {
-  with_disk(old_title, () => {
-    start([])
-    sign_in_staff("sam")
+  with_server_on(old_title, () => {
     expect send("sam", "list 160") == """
       ok 1
       climb 1 reachable version=1 needs=120 author=ann editors=- holds=1,2 changed=- title=\u{200b}
@@ -88,7 +79,7 @@ test "in old data, a blank title reads as it did, and goes on to new versions" w
       """
 
     expect send("sam", "move 2 100 130") == "ok 1\naffected 1 version=2 needs=130"
-    restart()
+    crash_and_restart()
     expect send("sam", "show 1 2").contains("\nversion 1 2 author=ann title=\u{200b}\n")
   })
 }
