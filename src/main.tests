@@ -4,8 +4,8 @@ import server/scenarios {
   checkpoint, count_writes_containing, send_sigterm, set_disk_fault, wait, write_bytes,
 }
 import ./scenes {
-  crash_and_restart, is_closed, issue_token, join, receive, reconnect_sam, recover_from_faults,
-  send, sign_in_staff, staff_token, with_server,
+  crash_and_restart, is_closed, issue_token, join, place_holds, receive, reconnect_sam,
+  recover_from_faults, send, sign_in_staff, staff_token, with_server,
 }
 
 with scenarios
@@ -210,11 +210,10 @@ test "a line that isn't a command closes the connection, and the lines after it 
 // on the first four. Bo is a member too.
 fn with_ladder(scenario: fn()) {
   with_server(() => {
-    holds = [
+    place_holds([
       "jug 100 0 0", "crimp 100 100 0", "pinch 100 200 0", "jug 100 300 0", "sloper 110 100 0",
       "crimp 130 100 90",
-    ]
-    for i, hold in holds { expect send("sam", "place {hold}") == "ok {i + 1}" }
+    ])
     _ = join("ann")
     _ = join("bo")
     expect send("ann", "set 1,2,3,4 The Ladder") == "ok 1"
@@ -254,7 +253,7 @@ test "a climb needs a member, a title, and two or more different holds that are 
 // ## Changing the wall
 
 // Returns a word of climb 1's line in the list for a span of 150, such as the one for "needs=".
-fn listed(prefix: Str) -> Text {
+fn ladder_field(prefix: Str) -> Text {
   line = send("sam", "list 150")
   word = line.words().first_where(each => each.starts_with(prefix)) else panic("no {prefix}")
   word.trim_prefix(prefix)
@@ -280,9 +279,9 @@ test "a turned hold counts as changed until it's turned back" {
   with_ladder(() => {
     expect send("sam", "turn 3 0") == "ok 0"
     expect send("sam", "turn 3 45") == "ok 1\naffected 1 version=2 needs=100"
-    expect listed("changed=") == "3"
+    expect ladder_field("changed=") == "3"
     expect send("sam", "turn 3 0") == "ok 1\naffected 1 version=3 needs=100"
-    expect listed("changed=") == "-"
+    expect ladder_field("changed=") == "-"
   })
 }
 
@@ -313,9 +312,9 @@ test "only the author and those they've invited can edit a climb" {
     expect send("ann", "invite 1 cy") == "err no_member"
 
     for _ in 0..2 { expect send("ann", "invite 1 bo") == "ok" }
-    expect listed("editors=") == "bo"
+    expect ladder_field("editors=") == "bo"
     expect send("bo", "edit 1 1 1,5,3,4") == "ok 2"
-    expect listed("holds=") == "1,5,3,4" and listed("needs=") == "101"
+    expect ladder_field("holds=") == "1,5,3,4" and ladder_field("needs=") == "101"
     expect send("bo", "uninvite 1 bo") == "err forbidden"
 
     expect send("ann", "uninvite 1 bo") == "ok"
@@ -340,7 +339,7 @@ test "when two members edit one version at once, one edit is kept and the other 
     })
 
     expect [ann, bo].sorted() == ["err stale", "ok 2"]
-    expect listed("holds=") == if ann == "ok 2" { "1,5,4" } else { "1,6,4" }
+    expect ladder_field("holds=") == if ann == "ok 2" { "1,5,4" } else { "1,6,4" }
   })
 }
 
@@ -354,7 +353,7 @@ test "editors wait while a hold has changed, until the author keeps it" {
 
     // Keeping it makes a new version, and then the same edit has nothing left to change.
     expect send("ann", "edit 1 2 1,2,3,4") == "ok 3"
-    expect listed("changed=") == "-"
+    expect ladder_field("changed=") == "-"
     expect send("ann", "edit 1 3 1,2,3,4") == "ok 3"
     expect send("bo", "edit 1 3 1,5,3,4") == "ok 4"
   })
@@ -368,7 +367,7 @@ test "an edit doesn't undo the author's keeping of a moved hold unseen" {
     // Two tablets show version 2, with hold 2 changed. Ann keeps it, and the other swaps it out.
     expect send("ann", "edit 1 2 1,2,3,4") == "ok 3"
     expect send(each("bo", "ann"), "edit 1 2 1,5,3,4") == "err stale"
-    expect listed("holds=") == "1,2,3,4"
+    expect ladder_field("holds=") == "1,2,3,4"
   })
 }
 
@@ -390,10 +389,12 @@ test "a substitute is suggested to anyone, and goes in only when the author acce
     }
 
     wait(10m)
-    expect listed("holds=") == "1,2,3,4" and listed("needs=") == "200"
+    expect ladder_field("holds=") == "1,2,3,4" and ladder_field("needs=") == "200"
 
     expect send("ann", "accept 1 2 2 5 sloper 110 100 0") == "ok 3"
-    expect listed("holds=") == "1,5,3,4" and listed("needs=") == "101" and listed("changed=") == "-"
+    expect ladder_field("holds=") == "1,5,3,4"
+      and ladder_field("needs=") == "101"
+      and ladder_field("changed=") == "-"
   })
 }
 
@@ -410,7 +411,7 @@ test "consent doesn't carry over to a substitute or a climb that has changed sin
 
     // Accepting one substitute doesn't accept the other change.
     expect send("ann", "accept 1 3 2 6 crimp 130 100 90") == "ok 4"
-    expect listed("changed=") == "3"
+    expect ladder_field("changed=") == "3"
   })
 }
 
@@ -641,8 +642,8 @@ test "when a hold is removed just as it's accepted, the climb never counts on it
       tasks.all(() => send("ann", "accept 1 2 2 5 sloper 110 100 0"), () => send("sam", "remove 5"))
     })
 
-    expect listed("needs=") == "200"
-    expect (accepted, listed("changed=")) is ("ok 3", "5") | ("err no_hold", "2")
+    expect ladder_field("needs=") == "200"
+    expect (accepted, ladder_field("changed=")) is ("ok 3", "5") | ("err no_hold", "2")
   })
 }
 
@@ -705,7 +706,7 @@ test "a change that can't be saved isn't pushed or listed" {
     set_disk_fault(:full)
     expect send("ann", "edit 1 1 1,4") == "err down"
     expect receive("bo") == ""
-    expect listed("version=") == "1"
+    expect ladder_field("version=") == "1"
   })
 }
 
@@ -718,7 +719,7 @@ test "whatever fails, a hold moves along with its climb and its history, and wha
 
     has_moved = send("sam", "holds").contains("hold 2 crimp 100 40 0")
     expect has_moved or not moved.starts_with("ok")
-    expect listed("needs=") == if has_moved { "160" } else { "100" }
+    expect ladder_field("needs=") == if has_moved { "160" } else { "100" }
     expect send("sam", "show 1 2").contains("hold 2 crimp 100 40 0") == has_moved
 
     expect ascents() == ["1 bo"] or (ascents() == [] and climbed != "ok")

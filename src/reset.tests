@@ -2,30 +2,24 @@
 import tasks
 import server/scenarios { close }
 import ./scenes {
-  crash_and_restart, join, preview, receive, recover_from_faults, send, sign_in_staff, with_server,
-  with_server_on,
+  crash_and_restart, join, preview, receive, recover_from_faults, send, sign_in_staff,
+  with_example_gym, with_server, with_server_on,
 }
 
 with scenarios
 
 // Ann has set The Ladder on holds 1 to 3, and Sidestep on 1 and 4, which she has climbed. A viewer
 // is watching. The scenario is given Ann's token.
-fn with_gym(scenario: fn(Text)) {
-  with_server(() => {
-    token = join("ann")
-    for i, hold in ["jug 100 0 0", "crimp 100 120 0", "jug 100 240 0", "crimp 130 120 45"] {
-      expect send("sam", "place {hold}") == "ok {i + 1}"
-    }
-
-    expect send("ann", "set 1,2,3 The Ladder") == "ok 1"
+fn with_watched_gym(scenario: fn(Text)) {
+  with_example_gym(token => {
     expect send("ann", "set 1,4 Sidestep") == "ok 2"
     expect send("ann", "climbed 2 1") == "ok"
-    watch()
+    add_viewer()
     scenario(token)
   })
 }
 
-fn watch() {
+fn add_viewer() {
   sign_in_staff("viewer")
   expect send("viewer", "watch 160").ends_with("* synced")
 }
@@ -35,16 +29,16 @@ fn crash_and_bring_everyone_back(anns_token: Str) {
   crash_and_restart()
   for connection in ["ann", "viewer"] { close(connection) }
   expect send("ann", "member ann {anns_token}") == "ok"
-  watch()
+  add_viewer()
 }
 
 // Returns a climb's line in the list for a span of 160.
-fn listed(climb: Int) -> Text { send("sam", "list 160 {climb - 1}").lines()[1] }
+fn climb_line(climb: Int) -> Text { send("sam", "list 160 {climb - 1}").lines()[1] }
 
 // ## Holds come back
 
 test "a hold comes back as it last stood, and is no longer changed for those who chose it so" {
-  with_gym(token => {
+  with_watched_gym(token => {
     _ = send("sam", "turn 2 90")
     expect send("ann", "set 2,3 Top Half") == "ok 3"
     _ = send("sam", "remove 2")
@@ -54,13 +48,13 @@ test "a hold comes back as it last stood, and is no longer changed for those who
     expect send("sam", "restore 2")
       == "ok 2\naffected 1 version=4 needs=120\naffected 3 version=3 needs=120"
     expect receive("viewer").starts_with("* hold 2 crimp 100 120 90\n")
-    expect listed(1).contains(" changed=2 ") and listed(3).contains(" changed=- ")
+    expect climb_line(1).contains(" changed=2 ") and climb_line(3).contains(" changed=- ")
     expect send("sam", "show 1 3").contains("hold 2 gone")
   })
 }
 
 test "a hold that's removed twice comes back as it stood the second time" {
-  with_gym(_ => {
+  with_watched_gym(_ => {
     for request in ["remove 4", "restore 4", "move 4 10 20"] { _ = send("sam", request) }
     expect send("sam", "restore 4") == "ok 0"
     for request in ["remove 4", "restore 4"] { _ = send("sam", request) }
@@ -75,7 +69,7 @@ fn plan(requests: [Str]) {
 }
 
 test "the plan shows in no listing, and nobody can choose its new holds" {
-  with_gym(_ => {
+  with_watched_gym(_ => {
     _ = send("sam", "turn 4 90")
     _ = receive("viewer")
     requests = ["holds", "list 160", "chain 1 120", "suggest 2", "show 1 1", "show 1 2"]
@@ -92,7 +86,7 @@ test "the plan shows in no listing, and nobody can choose its new holds" {
 }
 
 test "the plan survives a crash, and a discarded hold's id isn't given again" {
-  with_gym(token => {
+  with_watched_gym(token => {
     plan(["remove 2"])
     expect send("sam", "plan place jug 0 0 0") == "ok 5"
     crash_and_bring_everyone_back(token)
@@ -108,7 +102,7 @@ test "the plan survives a crash, and a discarded hold's id isn't given again" {
 }
 
 test "only a command on a hold can be planned" {
-  with_gym(_ => {
+  with_watched_gym(_ => {
     for rest in [
       "", "enroll bo", "plan remove 1", "discard", "remove", "remove 1 2", "turn 1 360",
     ] {
@@ -120,7 +114,7 @@ test "only a command on a hold can be planned" {
 // ## The preview
 
 test "a preview lists the planned holds and then their climbs, by id, and changes nothing" {
-  with_gym(_ => {
+  with_watched_gym(_ => {
     _ = send("sam", "remove 4")
     _ = receive("viewer")
     plan(["restore 4", "turn 4 10", "remove 3", "turn 1 5", "move 1 100 20"])
@@ -139,7 +133,7 @@ test "a preview lists the planned holds and then their climbs, by id, and change
 }
 
 test "a plain command drops a hold from the plan only if it changes the hold" {
-  with_gym(_ => {
+  with_watched_gym(_ => {
     plan(["remove 4"])
     before = preview()
     for request in ["move 4 130 120", "turn 4 45", "restore 4"] {
@@ -153,7 +147,7 @@ test "a plain command drops a hold from the plan only if it changes the hold" {
 }
 
 test "restoring a hold at once drops what was planned for it" {
-  with_gym(_ => {
+  with_watched_gym(_ => {
     _ = send("sam", "remove 4")
     plan(["restore 4", "move 4 0 0"])
     expect send("sam", "restore 4")
@@ -163,7 +157,7 @@ test "restoring a hold at once drops what was planned for it" {
 }
 
 test "a plain command says what it drops from the plan, unless it does just what was planned" {
-  with_gym(_ => {
+  with_watched_gym(_ => {
     expect send("ann", "retire 2") == "ok"
     plan(["remove 2", "move 4 140 120"])
     expect send("sam", "turn 2 0") == "ok 0"
@@ -238,8 +232,8 @@ fn restore_a_replaced_hold() {
   _ = receive("viewer")
   expect send("sam", "restore 2") == "ok 1\naffected 3 version=3 needs=180"
   expect receive("viewer").starts_with("* hold 2 crimp 100 120 0\n")
-  expect listed(1).contains(" version=3 ") and listed(1).contains(" holds=1,5,3 ")
-  expect listed(3).contains(" changed=3 ")
+  expect climb_line(1).contains(" version=3 ") and climb_line(1).contains(" holds=1,5,3 ")
+  expect climb_line(3).contains(" changed=3 ")
   expect send("sam", "restore 2") == "ok 0"
   expect send("sam", "restore 99") == "err no_hold"
 }
@@ -294,7 +288,7 @@ fn remove_a_cracked_hold() {
 }
 
 test "a gym plans, previews and commits one reset after another" {
-  with_gym(token => {
+  with_watched_gym(token => {
     mark = plan_a_reset()
     commit_in_a_busy_gym(mark, token)
     restore_a_replaced_hold()
@@ -324,7 +318,7 @@ test "neither the plan, a commit nor a restore takes the wall over 5,000 holds" 
 // ## Marks
 
 test "a mark stays good through whatever leaves the plan and its climbs' versions alone" {
-  with_gym(token => {
+  with_watched_gym(token => {
     _ = join("bo")
     plan(["move 2 100 100"])
     mark = new_mark()
@@ -357,7 +351,7 @@ test "a mark stays good through whatever leaves the plan and its climbs' version
 }
 
 test "a mark is stale once the plan or an affected climb changes, and the plan is kept" {
-  with_gym(_ => {
+  with_watched_gym(_ => {
     plan(["move 2 100 100"])
     mark = new_mark()
     (sender, requests) = each(
@@ -382,7 +376,7 @@ test "a mark is stale once the plan or an affected climb changes, and the plan i
 // ## Races and failures
 
 test "when two setters commit at once, the reset happens once" {
-  with_gym(_ => {
+  with_watched_gym(_ => {
     plan(["move 2 100 100"])
     mark = new_mark()
     sign_in_staff("setter")
@@ -395,7 +389,7 @@ test "when two setters commit at once, the reset happens once" {
 }
 
 test "a commit that meets another setter's plan and a new climb does what it showed, or nothing" {
-  with_gym(_ => {
+  with_watched_gym(_ => {
     plan(["remove 2"])
     mark = new_mark()
     sign_in_staff("setter")
@@ -415,7 +409,7 @@ test "a commit that meets another setter's plan and a new climb does what it sho
 }
 
 test "a viewer isn't synced partway through a commit that takes several batches" {
-  with_gym(_ => {
+  with_watched_gym(_ => {
     for id in 5..255 { expect send("sam", "plan place jug 1 2 3") == "ok {id}" }
     plan(["remove 1"])
     expect commit(new_mark()).starts_with("ok 2\n")
@@ -429,7 +423,7 @@ test "a viewer isn't synced partway through a commit that takes several batches"
 // This runs many times, with a crash, a power loss or a failing disk at each write in turn.
 test "whatever fails, a reset is made whole or is still all in the plan" {
   set_time_limit(120s)
-  with_gym(_ => {
+  with_watched_gym(_ => {
     plan(["remove 2", "move 1 100 40"])
     expect send("sam", "plan place pinch 100 150 0") == "ok 5"
     (before, holds_before) = (preview(), send("sam", "holds"))
@@ -450,8 +444,8 @@ test "whatever fails, a reset is made whole or is still all in the plan" {
         hold 5 pinch 100 150 0
         """
       expect preview().1 == "ok 1\nplan MARK"
-      expect listed(1).contains(" version=2 needs=200 ")
-      expect listed(2).contains(" version=2 needs=86 ")
+      expect climb_line(1).contains(" version=2 needs=200 ")
+      expect climb_line(2).contains(" version=2 needs=86 ")
       expect send("sam", "show 1 2").contains("hold 1 jug 100 40 0\nhold 2 gone\n")
     }
   })

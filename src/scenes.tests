@@ -42,6 +42,24 @@ pub fn reconnect_sam() {
   sign_in_staff("sam")
 }
 
+// ## A gym to start from
+
+// Has Sam place the wall's first holds.
+pub fn place_holds(holds: [Str]) {
+  for i, hold in holds { expect send("sam", "place {hold}") == "ok {i + 1}" }
+}
+
+// The gym of README.md's example. Ann has set The Ladder on holds 1 to 3, and hold 4 is beside the
+// second. The scenario is given her token.
+pub fn with_example_gym(scenario: fn(Text)) {
+  with_server(() => {
+    place_holds(["jug 100 0 0", "crimp 100 120 0", "jug 100 240 0", "crimp 130 120 45"])
+    token = join("ann")
+    expect send("ann", "set 1,2,3 The Ladder") == "ok 1"
+    scenario(token)
+  })
+}
+
 // ## Requests
 
 // Sends a request on the named connection, which stays open. Returns what arrives, which is empty

@@ -1,12 +1,12 @@
 // Which titles are taken, and that those which are saved stay as they are.
 import server/scenarios
 import ./protocol
-import ./scenes { crash_and_restart, join, send, with_server, with_server_on }
+import ./scenes { crash_and_restart, join, place_holds, send, with_server, with_server_on }
 
 test "a title may have direction marks, but has to have something to see" with scenarios {
   with_server(() => {
     _ = join("ann")
-    for id in 1..=2 { expect send("sam", "place jug 0 0 0") == "ok {id}" }
+    place_holds(["jug 0 0 0", "jug 0 0 0"])
     ladder = "\u{5e1}\u{5d5}\u{5dc}\u{5dd}\u{200f}"
     expect send("ann", "set 1,2 {ladder}") == "ok 1"
     expect send("ann", "set 1,2 \u{1f9d7}\u{200d}\u{2640}\u{fe0f}") == "ok 2"
