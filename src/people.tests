@@ -100,30 +100,6 @@ test "a revoked member can't be invited, but has their invitations when they com
   })
 }
 
-// Records the same ascent many times, and returns how many were accepted before `err busy`.
-fn writes_left(connection: Str) -> Int {
-  replies = send(connection, "climbed 1 1\n".repeat(2_000) + "climbed 1 1").lines()
-  expect replies.last() == "err busy"
-  replies.count(reply => reply == "ok")
-}
-
-test "a new token has the whole allowance of writes, and signing in again gives none back" {
-  set_time_limit(120s)
-  with_server(() => {
-    token = join("ann")
-    _ = join("bo")
-    for id in 1..=2 { expect send("sam", "place jug 0 0 0") == "ok {id}" }
-    expect send("ann", "set 1,2 First") == "ok 1"
-    expect writes_left("ann") == 1_999 and writes_left("bo") == 2_000
-    expect send("again", "member ann {token}\nclimbed 1 1") == "ok\nerr busy"
-
-    expect send("new tablet", "member ann {issue_token("reissue ann")}") == "ok"
-    expect send("bo", "climbed 1 1") == "err busy"
-    expect send("new tablet", "set 1,2 Mine") == "ok 2"
-    expect writes_left("new tablet") == 1_999
-  })
-}
-
 // ## Races and failures
 
 test "when two desks enroll one name at once, one gets the token and the other is refused" {

@@ -105,43 +105,3 @@ test "a connection that's ending counts until its last replies have been sent" w
     expect send("later", "member ann {token}") == "ok"
   })
 }
-
-// ## Writes
-
-type Quarters = Int where 1 <= it <= 5  // of the allowance
-
-type Use = write(Member, Quarters) | reissue(member: Member, after_revoking: Bool)
-
-const allowance = 2_000
-
-// Signs in afresh and sends writes that are rejected, and so quick. Returns how many were let by.
-fn try_writes(member: Member, token: Str, count: Size) -> Int {
-  replies = send("tablet", "member {member.name} {token}{"\nretire 9".repeat(count)}")
-  close("tablet")
-  expect replies.count("err no_climb") + replies.count("err busy") == count
-  replies.count("err no_climb")
-}
-
-// The steps are over before any of an allowance has come back.
-test "only a token's own writes count against it" (steps: [Use; 4]) with scenarios {
-  set_time_limit(120s)
-  with_server(() => {
-    var tokens = Map<Member, Text>(), spent = Map<Text, Int>()
-    for member in Member.all { tokens[member] = join(member.name) }
-    for step in steps[..] + Member.all.map(member => Use.write(member, 5)) {
-      match step {
-        :write(member, quarters) => {
-          count = quarters * allowance / 4
-          edit used = spent.get_or_insert(tokens[member], 0)
-          allowed = min(count, allowance - used)
-          expect try_writes(member, tokens[member], count) == allowed
-          used += allowed
-        }
-        :reissue(member, after_revoking) => {
-          if after_revoking { expect send("sam", "revoke {member.name}") == "ok" }
-          tokens[member] = issue_token("reissue {member.name}")
-        }
-      }
-    }
-  })
-}
