@@ -180,121 +180,109 @@ fn new_mark() -> Text { preview().0 }
 
 fn commit(mark: Str) -> Text { send("sam", "commit {mark}") }
 
-fn plan_a_reset() -> Text {
-  holds = send("sam", "holds")
-  plan(["remove 2", "move 3 100 300"])
-  expect send("sam", "plan place pinch 100 150 0") == "ok 5"
-  (mark, shown) = preview()
-  expect shown == """
-    ok 5
-    plan MARK
-    hold 2 gone
-    hold 3 jug 100 300 0
-    hold 5 pinch 100 150 0
-    affected 1 version=2 needs=300 was=120
-    """
-  expect send("sam", "holds") == holds
-  expect receive("viewer") == ""
-
-  for request in ["plan turn 2 90", "move 5 0 0"] { expect send("sam", request) == "err no_hold" }
-  expect send("ann", "set 1,5 Soon") == "err no_hold"
-  for request in ["preview", "discard", "restore 2", "commit {mark}"] {
-    expect send("ann", request) == "err forbidden"
-  }
-
-  mark
-}
-
-fn commit_in_a_busy_gym(first_mark: Str, token: Str) {
-  (_, first_shown) = preview()
-  expect send("ann", "set 2,3 Top Half") == "ok 3"
-  expect commit(first_mark) == "err stale"
-  (mark, shown) = preview()
-  expect shown == "ok 6{first_shown.trim_prefix("ok 5")}\naffected 3 version=2 needs=- was=120"
-
-  expect send("ann", "climbed 3 1") == "ok"
-  expect send("ann", "set 4,1 Down") == "ok 4"
-  crash_and_bring_everyone_back(token)
-  expect commit(mark) == "ok 2\naffected 1 version=2 needs=300\naffected 3 version=2 needs=-"
-  expect receive("viewer") == """
-    * hold 2 gone
-    * hold 3 jug 100 300 0
-    * hold 5 pinch 100 150 0
-    * climb 1 too_far version=2 needs=300 author=ann editors=- holds=1,2,3 changed=2,3 title=The Ladder
-    * climb 3 broken version=2 needs=- author=ann editors=- holds=2,3 changed=2,3 title=Top Half
-    * synced
-    """
-  expect commit(mark) == "err stale"
-}
-
-fn restore_a_replaced_hold() {
-  expect send("ann", "accept 1 2 2 5 pinch 100 150 0") == "ok 3"
-  _ = receive("viewer")
-  expect send("sam", "restore 2") == "ok 1\naffected 3 version=3 needs=180"
-  expect receive("viewer").starts_with("* hold 2 crimp 100 120 0\n")
-  expect climb_line(1).contains(" version=3 ") and climb_line(1).contains(" holds=1,5,3 ")
-  expect climb_line(3).contains(" changed=3 ")
-  expect send("sam", "restore 2") == "ok 0"
-  expect send("sam", "restore 99") == "err no_hold"
-}
-
-fn wash_two_holds(token: Str) {
-  plan(["remove 1", "remove 4"])
-  expect commit(new_mark()) == """
-    ok 3
-    affected 1 version=4 needs=-
-    affected 2 version=2 needs=-
-    affected 4 version=2 needs=-
-    """
-  crash_and_bring_everyone_back(token)
-
-  plan(["restore 1", "restore 4"])
-  expect commit(new_mark()) == """
-    ok 3
-    affected 1 version=5 needs=150
-    affected 2 version=3 needs=124
-    affected 4 version=3 needs=124
-    """
-  expect receive("viewer").contains(
-    "* climb 2 reachable version=3 needs=124 author=ann editors=- holds=1,4 changed=- title=Sidestep\n"
-  )
-  expect send("sam", "show 2 2").ends_with("\nhold 1 gone\nhold 4 gone")
-  expect send("sam", "ascents 2").starts_with("ok 1\nascent 2 1 ann ")
-}
-
-fn plan_and_undo() {
-  plan(["remove 4", "restore 4", "move 1 0 0", "move 1 100 0"])
-  expect send("sam", "plan place jug 0 0 0") == "ok 6"
-  plan(["remove 6"])
-  (mark, shown) = preview()
-  expect shown == "ok 1\nplan MARK"
-  expect commit(mark) == "ok 0"
-  expect send("sam", "restore 6") == "err no_hold"
-  expect send("sam", "place jug 0 0 0") == "ok 7"
-}
-
-fn remove_a_cracked_hold() {
-  plan(["move 4 130 100", "turn 2 90"])
-  first_mark = new_mark()
-  expect send("sam", "remove 4")
-    == "ok 3\naffected 2 version=4 needs=-\naffected 4 version=4 needs=-\nunplanned hold 4 crimp 130 100 45"
-  expect commit(first_mark) == "err stale"
-
-  (mark, shown) = preview()
-  expect shown == "ok 3\nplan MARK\nhold 2 crimp 100 120 90\naffected 3 version=4 needs=180 was=180"
-  expect send("sam", "discard") == "ok"
-  expect commit(mark) == "err stale"
-  expect send("sam", "holds").contains("hold 2 crimp 100 120 0\n")
-}
-
+// Each stage goes on from the gym that the one before it left.
 test "a gym plans, previews and commits one reset after another" {
   with_watched_gym(token => {
-    mark = plan_a_reset()
-    commit_in_a_busy_gym(mark, token)
-    restore_a_replaced_hold()
-    wash_two_holds(token)
-    plan_and_undo()
-    remove_a_cracked_hold()
+    // 1. Staff plan a reset, which nobody else can see or use.
+    holds = send("sam", "holds")
+    plan(["remove 2", "move 3 100 300"])
+    expect send("sam", "plan place pinch 100 150 0") == "ok 5"
+    (first_mark, first_shown) = preview()
+    expect first_shown == """
+      ok 5
+      plan MARK
+      hold 2 gone
+      hold 3 jug 100 300 0
+      hold 5 pinch 100 150 0
+      affected 1 version=2 needs=300 was=120
+      """
+    expect send("sam", "holds") == holds
+    expect receive("viewer") == ""
+
+    for request in ["plan turn 2 90", "move 5 0 0"] { expect send("sam", request) == "err no_hold" }
+    expect send("ann", "set 1,5 Soon") == "err no_hold"
+    for request in ["preview", "discard", "restore 2", "commit {first_mark}"] {
+      expect send("ann", request) == "err forbidden"
+    }
+
+    // 2. A new climb on its holds calls for another preview, but other work and a crash don't.
+    expect send("ann", "set 2,3 Top Half") == "ok 3"
+    expect commit(first_mark) == "err stale"
+    (second_mark, second_shown) = preview()
+    expect second_shown
+      == "ok 6{first_shown.trim_prefix("ok 5")}\naffected 3 version=2 needs=- was=120"
+
+    expect send("ann", "climbed 3 1") == "ok"
+    expect send("ann", "set 4,1 Down") == "ok 4"
+    crash_and_bring_everyone_back(token)
+    expect commit(second_mark)
+      == "ok 2\naffected 1 version=2 needs=300\naffected 3 version=2 needs=-"
+    expect receive("viewer") == """
+      * hold 2 gone
+      * hold 3 jug 100 300 0
+      * hold 5 pinch 100 150 0
+      * climb 1 too_far version=2 needs=300 author=ann editors=- holds=1,2,3 changed=2,3 title=The Ladder
+      * climb 3 broken version=2 needs=- author=ann editors=- holds=2,3 changed=2,3 title=Top Half
+      * synced
+      """
+    expect commit(second_mark) == "err stale"
+
+    // 3. A hold comes back after Ann has replaced it in one of its climbs.
+    expect send("ann", "accept 1 2 2 5 pinch 100 150 0") == "ok 3"
+    _ = receive("viewer")
+    expect send("sam", "restore 2") == "ok 1\naffected 3 version=3 needs=180"
+    expect receive("viewer").starts_with("* hold 2 crimp 100 120 0\n")
+    expect climb_line(1).contains(" version=3 ") and climb_line(1).contains(" holds=1,5,3 ")
+    expect climb_line(3).contains(" changed=3 ")
+    expect send("sam", "restore 2") == "ok 0"
+    expect send("sam", "restore 99") == "err no_hold"
+
+    // 4. Two holds come off to be washed, and go back.
+    plan(["remove 1", "remove 4"])
+    expect commit(new_mark()) == """
+      ok 3
+      affected 1 version=4 needs=-
+      affected 2 version=2 needs=-
+      affected 4 version=2 needs=-
+      """
+    crash_and_bring_everyone_back(token)
+
+    plan(["restore 1", "restore 4"])
+    expect commit(new_mark()) == """
+      ok 3
+      affected 1 version=5 needs=150
+      affected 2 version=3 needs=124
+      affected 4 version=3 needs=124
+      """
+    expect receive("viewer").contains(
+      "* climb 2 reachable version=3 needs=124 author=ann editors=- holds=1,4 changed=- title=Sidestep\n"
+    )
+    expect send("sam", "show 2 2").ends_with("\nhold 1 gone\nhold 4 gone")
+    expect send("sam", "ascents 2").starts_with("ok 1\nascent 2 1 ann ")
+
+    // 5. A plan that has been undone commits nothing.
+    plan(["remove 4", "restore 4", "move 1 0 0", "move 1 100 0"])
+    expect send("sam", "plan place jug 0 0 0") == "ok 6"
+    plan(["remove 6"])
+    (empty_mark, empty_shown) = preview()
+    expect empty_shown == "ok 1\nplan MARK"
+    expect commit(empty_mark) == "ok 0"
+    expect send("sam", "restore 6") == "err no_hold"
+    expect send("sam", "place jug 0 0 0") == "ok 7"
+
+    // 6. A planned hold cracks, and has to come off at once.
+    plan(["move 4 130 100", "turn 2 90"])
+    mark_before_crack = new_mark()
+    expect send("sam", "remove 4")
+      == "ok 3\naffected 2 version=4 needs=-\naffected 4 version=4 needs=-\nunplanned hold 4 crimp 130 100 45"
+    expect commit(mark_before_crack) == "err stale"
+
+    (last_mark, last_shown) = preview()
+    expect last_shown
+      == "ok 3\nplan MARK\nhold 2 crimp 100 120 90\naffected 3 version=4 needs=180 was=180"
+    expect send("sam", "discard") == "ok"
+    expect commit(last_mark) == "err stale"
+    expect send("sam", "holds").contains("hold 2 crimp 100 120 0\n")
   })
 }
 
