@@ -1,6 +1,6 @@
 // How many writes a member may send. These tests run the real main.
 import server/scenarios { close, wait }
-import ./scenes { issue_token, join, send, with_example_gym, with_server }
+import ./scenes { crash_and_restart, issue_token, join, send, with_example_gym, with_server }
 
 with scenarios
 
@@ -38,6 +38,16 @@ test "a new token has the whole allowance of writes, and signing in again gives 
     expect send("bo", "climbed 1 1") == "err busy"
     expect send("new tablet", "set 1,2 Mine") == "ok 2"
     expect writes_left("new tablet") == 1_999
+  })
+}
+
+test "a restart gives a token its whole allowance back" {
+  set_time_limit(120s)
+  with_example_gym(token => {
+    expect writes_left("ann") == 1_999
+    crash_and_restart()
+    expect send("tablet", "member ann {token}") == "ok"
+    expect writes_left("tablet") == 2_000
   })
 }
 

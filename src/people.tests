@@ -100,6 +100,20 @@ test "a revoked member can't be invited, but has their invitations when they com
   })
 }
 
+test "an editor can't mend a revoked author's climb, but can set it afresh once it's retired" {
+  with_example_gym(_ => {
+    _ = join("bo")
+    expect send("ann", "invite 1 bo") == "ok"
+    expect send("sam", "revoke ann") == "ok"
+    expect send("sam", "remove 2") == "ok 1\naffected 1 version=2 needs=240"
+
+    expect send("bo", "edit 1 2 1,4,3") == "err needs_author"
+    expect send("bo", "accept 1 2 2 4 crimp 130 120 45") == "err forbidden"
+    expect send("sam", "retire 1") == "ok"
+    expect send("bo", "set 1,4,3 The Ladder") == "ok 2"
+  })
+}
+
 // ## Races and failures
 
 test "when two desks enroll one name at once, one gets the token and the other is refused" {

@@ -173,6 +173,18 @@ test "a plain command says what it drops from the plan, unless it does just what
   })
 }
 
+test "a plain command that does only half of what was planned cancels all of it" {
+  with_example_gym(_ => {
+    plan(["move 2 100 100", "turn 2 90"])
+    expect send("sam", "move 2 100 100")
+      == "ok 2\naffected 1 version=2 needs=140\nunplanned hold 2 crimp 100 100 90"
+
+    plan(["move 2 100 120"])
+    expect send("sam", "move 2 100 120") == "ok 1\naffected 1 version=3 needs=120"
+    expect preview().1 == "ok 1\nplan MARK"
+  })
+}
+
 // ## From plan to commit
 
 // Returns the mark of a new preview.
@@ -361,6 +373,15 @@ test "a mark is stale once the plan or an affected climb changes, and the plan i
   })
 }
 
+// Staff may preview a reset before an upgrade, and commit it afterward.
+test "a plan of every kind of change has the mark that earlier builds gave it" {
+  with_example_gym(_ => {
+    plan(["remove 2", "move 3 100 300", "turn 4 90"])
+    expect send("sam", "plan place pinch 100 150 0") == "ok 5"
+    expect new_mark() == "c6fb122efeeab661e360a506f78d03dc"
+  })
+}
+
 // ## Races and failures
 
 test "when two setters commit at once, the reset happens once" {
@@ -452,5 +473,22 @@ test "in old data, only a hold that's removed from now on can come back" {
     expect send("sam", "remove 1") == "ok 0"
     expect send("sam", "restore 1") == "ok 0"
     expect send("sam", "holds") == "ok 1\nhold 1 jug 100 0 0"
+  })
+}
+
+// An earlier build saved these files, less their spare room. They have the example gym, in which
+// staff had planned to remove hold 2, and had previewed that.
+const old_plan: [(Str, [u8])] = embed "../test/old_plan/"
+
+test "in old data, a plan has the preview that it had, and its mark is still good" {
+  with_server_on(old_plan, () => {
+    mark = "6c8d3be09680599a59b8733a01d1e27a"
+    expect send("sam", "preview") == """
+      ok 3
+      plan {mark}
+      hold 2 gone
+      affected 1 version=2 needs=240 was=120
+      """
+    expect commit(mark) == "ok 1\naffected 1 version=2 needs=240"
   })
 }

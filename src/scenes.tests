@@ -3,6 +3,7 @@ import server/scenarios { close, kill, power_loss, start, wait, write_bytes }
 import ./main
 
 pub const staff_token = "0123456789abcdef0123456789abcdef"
+pub const kims_token = "fedcba9876543210fedcba9876543210"  // Kim is staff too.
 
 // ## Starting and restarting
 
@@ -20,7 +21,7 @@ pub fn with_server_on(files: [(Str, [u8])], scenario: fn()) {
 
 // Runs a scenario on a disk that has these files. The server isn't started yet.
 pub fn with_disk(files: [(Str, [u8])], scenario: fn()) {
-  settings = ["--listen", "127.0.0.1:8090", "STAFF_TOKENS=sam:{staff_token}"]
+  settings = ["--listen", "127.0.0.1:8090", "STAFF_TOKENS=sam:{staff_token},kim:{kims_token}"]
   scenarios.run(main.main, autostart: false, settings: settings, files: files, scenario)
 }
 

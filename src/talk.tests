@@ -1,6 +1,9 @@
 // How the server's connections are shared out, whatever members do with theirs.
+import tasks
 import server/scenarios { close, wait, write_bytes }
-import ./scenes { issue_token, join, send, sign_in_staff, with_server }
+import ./scenes {
+  issue_token, join, kims_token, preview, send, sign_in_staff, with_example_gym, with_server,
+}
 
 type Member = ann | bo
 
@@ -103,5 +106,16 @@ test "a connection that's ending counts until its last replies have been sent" w
     expect send("one more", "member ann {token}") == "err busy"
     wait(2m)
     expect send("later", "member ann {token}") == "ok"
+  })
+}
+
+test "staff may have more connections than a member, and share the plan on all of them"
+    with scenarios {
+  with_example_gym(_ => {
+    replies = tasks.map_index(60, i => send("kim-{i}", "staff {kims_token}"))
+    expect replies.count(reply => reply == "ok") == 60
+
+    expect send("sam", "plan remove 2") == "ok"
+    expect send("kim-0", "commit {preview().0}") == "ok 1\naffected 1 version=2 needs=240"
   })
 }

@@ -1,7 +1,9 @@
 // Which titles are taken, and that those which are saved stay as they are.
 import server/scenarios
 import ./protocol
-import ./scenes { crash_and_restart, join, place_holds, send, with_server, with_server_on }
+import ./scenes {
+  crash_and_restart, join, place_holds, send, with_example_gym, with_server, with_server_on,
+}
 
 test "a title may have direction marks, but has to have something to see" with scenarios {
   with_server(() => {
@@ -27,6 +29,15 @@ test "a title may have direction marks, but has to have something to see" with s
     for request in ["list 160", "show 1 1"] {
       expect send("sam", request).contains(" title={ladder}\n")
     }
+  })
+}
+
+test "a title loses the white space at its ends, which doesn't count toward its size"
+    with scenarios {
+  with_example_gym(_ => {
+    expect send("ann", "set 1,3 \u{3000}a  b\u{a0}") == "ok 2"
+    expect send("ann", "show 2 1").contains("\nversion 2 1 author=ann title=a  b\n")
+    expect send("ann", "set 1,3 {"x".repeat(100)}   ") == "ok 3"
   })
 }
 

@@ -1,0 +1,2 @@
+
+577185443 6720 19 2 5386
