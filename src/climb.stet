@@ -57,15 +57,15 @@ pub fn Climb.changed_holds(self) -> List<Slot> {
 }
 
 // This is the next version of `was`, in which those holds are different, and nothing else is.
-pub spec fn Climb.follows(self, was: Climb, changes: Changes) -> Bool {
+pub spec fn Climb.is_recheck_of(self, was: Climb, changes: Changes) -> Bool {
   @version == was.version + 1
     and is_changed(was.route.slots, changes, @route.slots)
     and (@title, @author, @editors, @chosen) == (was.title, was.author, was.editors, was.chosen)
 }
 
 // Rechecks the climb after the staff have changed some of its holds.
-pub fn Climb.follow(edit self, changes: Changes) {
-  claim @follows(old self, changes)
+pub fn Climb.recheck(edit self, changes: Changes) {
+  claim @is_recheck_of(old self, changes)
   claim @route.ids() == (old @route).ids()
   claim every slot in @route.slots {
     if changes.get(slot.id) is some(hold) {

@@ -43,7 +43,7 @@ pub spec fn News.is_valid(self) -> Bool {
 }
 
 // Whatever has been announced since `earlier` comes after all that had been by then.
-pub spec fn News.follows(self, earlier: News) -> Bool {
+pub spec fn News.continues(self, earlier: News) -> Bool {
   @latest >= earlier.latest and every subject: Subject {
     @stamp_of(subject) == earlier.stamp_of(subject) or @stamp_of(subject) > earlier.latest
   }
@@ -51,7 +51,7 @@ pub spec fn News.follows(self, earlier: News) -> Bool {
 
 pub fn News.announce_all(edit self, changed: [Subject]) {
   claim if (old self).is_valid() { @is_valid() }
-  claim @follows(old self)
+  claim @continues(old self)
   claim every subject in changed { @stamp_of(subject) > old @latest }
 
   for subject in changed { @announce(subject) }

@@ -66,7 +66,7 @@ fn effect_on(id: ClimbId, climb: Climb, changes: Changes) -> Effect {
   claim result.climb == id and result.is_true(climb.version, climb.route.slots, changes)
 
   var later = copy climb
-  later.follow(changes)
+  later.recheck(changes)
   (needs, was) = (later.route.span_needed(), climb.route.span_needed())
   Effect { climb: id, version: later.version, needs, was }
 }

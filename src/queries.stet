@@ -28,7 +28,7 @@ pub fn run(state: State, caller: Caller, query: Query) -> Text {
     }
     :show(id, version) => lines.listing(lines.snapshot(id, version, state.snapshot(id, version)))
     :ascents(id, after) => {
-      if not state.has_history(id) { fail Rejection.no_climb }
+      if not state.was_ever_set(id) { fail Rejection.no_climb }
       last_seen: AscentKey? = after.map(((version, climber)) => (id, version, climber))
       page = state.ascents.all().under(id).after(last_seen).limit(page_size)
       lines.listing(page.map(row => lines.ascent(row.key(), row.value())))

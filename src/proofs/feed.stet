@@ -12,7 +12,7 @@ pub fn viewer_is_level(
 ) -> ProofOnly<Bool> {
   // `State.rules` shows this of the states that are saved, however many changes lie between them.
   spec are_saved = (every state in states { state.has_full_news() })
-    and every i in 1..states.size { states[i].follows(states[i - 1]) }
+    and every i in 1..states.size { states[i].has_announced_since(states[i - 1]) }
   claim if are_saved { result }
 
   if states.is_empty() { return proof_only(true) }
@@ -52,7 +52,9 @@ spec fn Feed.remembers(self, heard: Update) -> Bool {
 }
 
 proof fn change_is_covered(feed: Feed, earlier: State, later: State, heard: Update) {
-  claim if feed.covers(earlier, heard) and later.follows(earlier) { feed.covers(later, heard) }
+  claim if feed.covers(earlier, heard) and later.has_announced_since(earlier) {
+    feed.covers(later, heard)
+  }
 }
 
 // Does what a viewer does with the next batch, for one hold or climb. Returns whether it's synced.

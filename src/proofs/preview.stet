@@ -62,7 +62,7 @@ proof fn climbs_are_as_shown(
     affected.has(id)
       and before.climbs.row(id) is some(was)
       and after.climbs.row(id) is some(now)
-      and now.follows(was, changes)
+      and now.is_recheck_of(was, changes)
   }
 
   prove every id in affected {

@@ -7,10 +7,11 @@ pub spec fn State.has_versions_of(self, earlier: State) -> Bool {
   }
 }
 
-pub fn State.has_history(self, id: ClimbId) -> Bool { @versions.has((id, 1)) }
+// This is true of a retired climb too.
+pub fn State.was_ever_set(self, id: ClimbId) -> Bool { @versions.has((id, 1)) }
 
 pub fn State.snapshot(self, id: ClimbId, version: Version) -> Snapshot {
-  if not @has_history(id) { fail Rejection.no_climb }
+  if not @was_ever_set(id) { fail Rejection.no_climb }
   @versions.get((id, version)) else fail Rejection.no_version
 }
 

@@ -3,10 +3,16 @@ part of state
 
 const max_holds = 5_000
 
+// Real and planned holds share one series of ids, so a planned one keeps its id when it's
+// committed.
+fn State.new_hold_id(edit self) -> HoldId {
+  @holds_placed += 1
+  HoldId(@holds_placed)
+}
+
 pub fn State.place_hold(edit self, hold: Hold) -> HoldId {
   if @holds.size() >= max_holds { fail Rejection.full }
-  @holds_placed += 1
-  id = HoldId(@holds_placed)
+  id = @new_hold_id()
   @holds.insert(id, hold)
   id
 }
@@ -76,7 +82,7 @@ pub spec fn State.has_changed(self, earlier: State, changes: Changes, affected: 
   @has_set_all(earlier, changes) and affected.all_distinct(id => id) and every id: ClimbId {
     was = earlier.climbs.row(id)
     if was is some(climb) and any slot in climb.route.slots { changes.has(slot.id) } {
-      affected.has(id) and @climbs.row(id) is some(later) and later.follows(climb, changes)
+      affected.has(id) and @climbs.row(id) is some(later) and later.is_recheck_of(climb, changes)
     } else {
       not affected.has(id) and @climbs.row(id) == was
     }
@@ -117,7 +123,9 @@ fn State.change_holds(edit self, changes: Changes) -> List<ClimbId> {
       if climb_ids[..done].has(each)
           and was is some(earlier)
           and earlier.route.is_affected_by(changes) {
-        affected.has(each) and @climbs.row(each) is some(later) and later.follows(earlier, changes)
+        affected.has(each)
+          and @climbs.row(each) is some(later)
+          and later.is_recheck_of(earlier, changes)
       } else {
         not affected.has(each) and @climbs.row(each) == was
       }
@@ -125,7 +133,7 @@ fn State.change_holds(edit self, changes: Changes) -> List<ClimbId> {
 
     var climb = @climbs.get(climb_id) else panic("the key was just listed")
     if not climb.route.is_affected_by(changes) { continue }
-    climb.follow(changes)
+    climb.recheck(changes)
     @save_climb(climb_id, climb)
     affected.push(climb_id)
   }

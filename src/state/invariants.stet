@@ -56,8 +56,8 @@ pub spec fn State.has_full_news(self) -> Bool {
 }
 
 // Each hold or climb that differs from how it was in `earlier` has been announced since.
-pub spec fn State.follows(self, earlier: State) -> Bool {
-  @news.follows(earlier.news)
+pub spec fn State.has_announced_since(self, earlier: State) -> Bool {
+  @news.continues(earlier.news)
     and (every id: HoldId {
       @holds.row(id) == earlier.holds.row(id) or @news.stamp_of(:hold(id)) > earlier.news.latest
     })
@@ -78,8 +78,11 @@ pub proof fn new_state_is_valid() {
   claim State {}.has_all_names()
 }
 
-// So a state follows each one before it, however many changes lie between them.
-pub proof fn following_is_transitive(first: State, second: State, third: State) {
-  claim first.follows(first)
-  claim if second.follows(first) and third.follows(second) { third.follows(first) }
+// A state has announced all that differs from any earlier one, however many changes lie between
+// them.
+pub proof fn announcing_is_transitive(first: State, second: State, third: State) {
+  claim first.has_announced_since(first)
+  claim if second.has_announced_since(first) and third.has_announced_since(second) {
+    third.has_announced_since(first)
+  }
 }

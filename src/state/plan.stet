@@ -44,8 +44,7 @@ pub fn State.plan_to_place(edit self, hold: Hold) -> HoldId {
   claim if succeeds { @has_planned(old self, result, hold) }
 
   if @planned_size() >= max_holds { fail Rejection.full }
-  @holds_placed += 1
-  id = HoldId(@holds_placed)
+  id = @new_hold_id()
   @set_planned(id, hold)
   id
 }

@@ -79,7 +79,7 @@ pub State is saved_state.Stored {
       proved require if before.has_all_names() { after.has_all_names() }
 
       // **News.** These are all that a viewer's live list relies on.
-      proved require if is_announced { after.follows(before) }
+      proved require if is_announced { after.has_announced_since(before) }
       proved require if is_announced and before.has_full_news() { after.has_full_news() }
     }
   }
@@ -202,8 +202,8 @@ fn announces_changes(before: State, after: State) -> Bool {
   claim if result
       and after.holds.has_same_origin(before.holds)
       and after.climbs.has_same_origin(before.climbs)
-      and after.news.follows(before.news) {
-    after.follows(before)
+      and after.news.continues(before.news) {
+    after.has_announced_since(before)
   }
 
   since = before.news.latest
