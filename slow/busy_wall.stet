@@ -1,10 +1,9 @@
 // Staff turn a hold that all 10,000 climbs use ten times, while 100 viewers watch and 50
 // connections keep asking for substitutes. It takes a few minutes, and runs as the scripts in test/
 // do.
-import exec
-import settings
 import tasks
-import /test/support/gym { Client, connect, staff_token, start_server }
+import /test/support/gym { Client }
+import /test/support/server { with_server }
 import /test/support/load {
   ask_until_revoked, connect_members, fill_and_reset, revoke_members, turn_shared_hold,
 }
@@ -19,23 +18,21 @@ fn ask_or_watch(edit tablet: Client, number: Int) {
 }
 
 fn main() {
-  port = settings.port("PORT") else panic("PORT isn't set")
-  server = start_server(port)
-  var staff = connect(port, "staff {staff_token}")
-  fill_and_reset(edit staff, port)
-  for askers in [1, 10] {
-    var tablets = connect_members(edit staff, port, "asker_{askers}", askers, 50 / askers)
-    tablets.append(connect_members(edit staff, port, "viewer_{askers}", 2, 50))
-    _ = tasks.all(
-      () => tasks.each(edit tablets, (i, tablet) => ask_or_watch(edit tablet, i)),
-      () => {
-        var desk = connect(port, "staff {staff_token}")
-        turn_shared_hold(edit desk, 10)
-        revoke_members(edit desk, "asker_{askers}", askers)
-        revoke_members(edit desk, "viewer_{askers}", 2)
-      },
-    )
-  }
-
-  if exec.stop(server, :term, 20s) is not :exited(0) { panic("the server didn't stop cleanly") }
+  with_server(server => {
+    var staff = server.connect_staff()
+    fill_and_reset(edit staff, server)
+    for askers in [1, 10] {
+      var tablets = connect_members(edit staff, server, "asker_{askers}", askers, 50 / askers)
+      tablets.append(connect_members(edit staff, server, "viewer_{askers}", 2, 50))
+      _ = tasks.all(
+        () => tasks.each(edit tablets, (i, tablet) => ask_or_watch(edit tablet, i)),
+        () => {
+          var desk = server.connect_staff()
+          turn_shared_hold(edit desk, 10)
+          revoke_members(edit desk, "asker_{askers}", askers)
+          revoke_members(edit desk, "viewer_{askers}", 2)
+        },
+      )
+    }
+  })
 }

@@ -1,11 +1,9 @@
 // Whatever members read, on 500 connections at once, staff can sign in and revoke within five
 // seconds, the largest change works, and no member is cut off. It takes about five minutes, and
 // runs as the scripts in test/ do.
-import exec
-import net
-import settings
 import tasks
-import /test/support/gym { Client, connect, staff_token, start_server }
+import /test/support/gym { Client }
+import /test/support/server { Server, with_server }
 import /test/support/load { ask_until_revoked, fill_and_reset, revoke_in_time, turn_shared_hold }
 
 const share = 50
@@ -50,7 +48,7 @@ fn send_and_read(edit tablet: Client, requests: Str, after: Duration) {
   tablet.read_until_revoked()
 }
 
-fn work_beside(edit staff: Client, port: net.Port, habit: Habit) {
+fn work_beside(edit staff: Client, server: Server, habit: Habit) {
   var sign_ins = List<Text>()
   for i in 0..10 { sign_ins.push(staff.enroll("{habit.name}_{i}")) }
   _ = tasks.all(
@@ -59,29 +57,27 @@ fn work_beside(edit staff: Client, port: net.Port, habit: Habit) {
       for i in 0..10 {
         _ = staff.enroll("{habit.name}_idle_{i}")
         _ = tasks.sleep(1s)
-        revoke_in_time(port, "{habit.name}_idle_{i}")
+        revoke_in_time(server, "{habit.name}_idle_{i}")
       }
 
       turn_shared_hold(edit staff, 4)
-      for i in 0..sign_ins.size { revoke_in_time(port, "{habit.name}_{i}") }
+      for i in 0..sign_ins.size { revoke_in_time(server, "{habit.name}_{i}") }
     },
     () => tasks.each_index(sign_ins.size * share, i => {
       _ = tasks.sleep(10ms * i)
-      var tablet = connect(port, sign_ins[i / share])
+      var tablet = server.connect(sign_ins[i / share])
       keep_up(edit tablet, habit, i + 1)
     }),
   )
 }
 
 fn main() {
-  port = settings.port("PORT") else panic("PORT isn't set")
-  server = start_server(port)
-  var staff = connect(port, "staff {staff_token}")
-  fill_and_reset(edit staff, port)
-  for habit in Habit.all {
-    Console.print("every member {habit.name}")
-    work_beside(edit staff, port, habit)
-  }
-
-  if exec.stop(server, :term, 20s) is not :exited(0) { panic("the server didn't stop cleanly") }
+  with_server(server => {
+    var staff = server.connect_staff()
+    fill_and_reset(edit staff, server)
+    for habit in Habit.all {
+      Console.print("every member {habit.name}")
+      work_beside(edit staff, server, habit)
+    }
+  })
 }

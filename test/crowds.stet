@@ -1,10 +1,8 @@
 // Whatever members do with their connections, and however many they open, eight staff get in and no
 // viewer is cut off. A scene has no memory limit, so this takes the built server.
-import exec
-import net
-import settings
 import tasks
-import ./support/gym { Client, connect, dial, expect_count, staff_token, start_server }
+import ./support/gym { Client, expect_count }
+import ./support/server { Server, with_server }
 
 const share = 50
 const member_count = 18  // Their connections are more than the server has in all.
@@ -19,12 +17,12 @@ type Habit =
   | sends_nonsense
   | loses_the_token  // Staff reissue it, and the connection stays open.
 
-fn open_crowd(edit staff: Client, port: net.Port, habit: Habit) -> List<Client> {
+fn open_crowd(edit staff: Client, server: Server, habit: Habit) -> List<Client> {
   var crowd = List<Client>()
   for i in 0..member_count {
     sign_in = staff.enroll("{habit.name}_{i}")
     for _ in 0..share {
-      var tablet = dial(port)
+      var tablet = server.dial()
       sent: Text = match habit {
         :says_nothing => ""
         :sends_half_a_line => sign_in
@@ -47,15 +45,15 @@ fn open_crowd(edit staff: Client, port: net.Port, habit: Habit) -> List<Client> 
   crowd
 }
 
-fn expect_room_for_staff(port: net.Port, habit: Habit) {
-  var staff = connect(port, "staff {staff_token}")
-  var viewer = connect(port, staff.enroll("{habit.name}_viewer"))
+fn expect_room_for_staff(server: Server, habit: Habit) {
+  var staff = server.connect_staff()
+  var viewer = server.connect(staff.enroll("{habit.name}_viewer"))
   _ = viewer.ask("watch 160")
   _ = viewer.count_pushes("* hold ")
-  crowd = open_crowd(edit staff, port, habit)
+  crowd = open_crowd(edit staff, server, habit)
 
   var desks = List<Client>()
-  for _ in 0..desk_count { desks.push(connect(port, "staff {staff_token}")) }
+  for _ in 0..desk_count { desks.push(server.connect_staff()) }
   for i in 0..desk_count {
     id = desks[i].ask("place jug 0 0 0")
     expect_count("holds", viewer.count_pushes("* hold {id} "), 1)
@@ -66,10 +64,5 @@ fn expect_room_for_staff(port: net.Port, habit: Habit) {
 }
 
 fn main() {
-  port = settings.port("PORT") else panic("PORT isn't set")
-  for habit in Habit.all {
-    server = start_server(port)
-    expect_room_for_staff(port, habit)
-    if exec.stop(server, :term, 20s) is not :exited(0) { panic("the server didn't stop cleanly") }
-  }
+  for habit in Habit.all { with_server(server => expect_room_for_staff(server, habit)) }
 }

@@ -1,11 +1,7 @@
 // Changes every hold of the largest wall in one reset, on the built server. It prints how long that
 // takes, to compare with the move in full_wall.stet.
-import exec
-import settings
-import ./support/gym {
-  Client, climb_count, connect, expect_count, fill_wall, hold_count, staff_token, start_server,
-  timed,
-}
+import ./support/gym { Client, climb_count, expect_count, fill_wall, hold_count, timed }
+import ./support/server { with_server }
 
 // Plans to turn every hold. Returns a preview's mark, and what it says that the commit will reply.
 fn plan_reset(edit staff: Client) -> (Text, List<Text>) {
@@ -18,21 +14,19 @@ fn plan_reset(edit staff: Client) -> (Text, List<Text>) {
 }
 
 fn main() {
-  port = settings.port("PORT") else panic("PORT isn't set")
-  server = start_server(port)
-  var staff = connect(port, "staff {staff_token}")
-  fill_wall(edit staff, port)
-  (mark, previewed) = plan_reset(edit staff)
+  with_server(server => {
+    var staff = server.connect_staff()
+    fill_wall(edit staff, server)
+    (mark, previewed) = plan_reset(edit staff)
 
-  _ = exec.stop(server, :kill, 10s)
-  restarted = start_server(port)
-  var after = connect(port, "staff {staff_token}")
-  timed("commit it after a restart", () => {
-    if after.ask_for_lines("commit {mark}") != previewed { panic("it wasn't as previewed") }
+    server.crash_and_restart()
+    var after = server.connect_staff()
+    timed("commit it after a restart", () => {
+      if after.ask_for_lines("commit {mark}") != previewed { panic("it wasn't as previewed") }
+    })
+
+    turned = after.ask_for_lines("holds").count(line => line.ends_with(" 180"))
+    expect_count("turned holds", turned, hold_count)
+    expect_count("new versions", previewed.count(line => line.contains(" version=2 ")), climb_count)
   })
-
-  turned = after.ask_for_lines("holds").count(line => line.ends_with(" 180"))
-  expect_count("turned holds", turned, hold_count)
-  expect_count("new versions", previewed.count(line => line.contains(" version=2 ")), climb_count)
-  if exec.stop(restarted, :term, 20s) is not :exited(0) { panic("the server didn't stop cleanly") }
 }

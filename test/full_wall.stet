@@ -1,26 +1,19 @@
 // Runs the built server at its limits: 5,000 holds, and 10,000 climbs of 100 holds. All but the
 // first climb start on one hold, so moving that rechecks them all while viewers watch.
-//
-// It runs in an empty folder, with the program's path in PROGRAM and a free port in PORT.
-import exec
-import net
-import settings
 import tasks
-import ./support/gym {
-  Client, climb_count, connect, expect_count, fill_wall, hold_count, staff_token, start_server,
-  timed,
-}
+import ./support/gym { Client, climb_count, expect_count, fill_wall, hold_count, timed }
+import ./support/server { Server, with_server }
 
 const viewer_count = 10
 
-fn connect_viewers(port: net.Port) -> List<Client> {
+fn connect_viewers(server: Server) -> List<Client> {
   var viewers = List<Client>()
-  for _ in 0..viewer_count { viewers.push(connect(port, "staff {staff_token}")) }
+  for _ in 0..viewer_count { viewers.push(server.connect_staff()) }
   viewers
 }
 
-fn move_shared_hold(edit staff: Client, port: net.Port) {
-  var viewers = connect_viewers(port), choosy_viewers = connect_viewers(port)
+fn move_shared_hold(edit staff: Client, server: Server) {
+  var viewers = connect_viewers(server), choosy_viewers = connect_viewers(server)
 
   timed("send every viewer the wall", () => tasks.each(edit viewers, (_, viewer) => {
     _ = viewer.ask("watch 2000")
@@ -49,8 +42,8 @@ fn move_shared_hold(edit staff: Client, port: net.Port) {
 }
 
 // Only the first climb is still within reach, so each of these goes through all the rest.
-fn pass_over_climbs(port: net.Port) {
-  var viewer = connect(port, "staff {staff_token}")
+fn pass_over_climbs(server: Server) {
+  var viewer = server.connect_staff()
   timed("list the one climb that's within reach", () => {
     expect_count("listed climbs", viewer.ask_for_lines("list 2000 reachable").size, 1)
   })
@@ -62,32 +55,30 @@ fn pass_over_climbs(port: net.Port) {
 }
 
 fn main() {
-  port = settings.port("PORT") else panic("PORT isn't set")
-  server = start_server(port)
-  var staff = connect(port, "staff {staff_token}")
-  timed("fill the wall", () => fill_wall(edit staff, port))
-  move_shared_hold(edit staff, port)
-  pass_over_climbs(port)
+  with_server(server => {
+    var staff = server.connect_staff()
+    timed("fill the wall", () => fill_wall(edit staff, server))
+    move_shared_hold(edit staff, server)
+    pass_over_climbs(server)
 
-  timed("turn a hundred holds", () => {
-    for i in 0..100 {
-      expect_count("affected", staff.ask_for_lines("turn {hold_count - i} 90").size, 1)
-    }
+    timed("turn a hundred holds", () => {
+      for i in 0..100 {
+        expect_count("affected", staff.ask_for_lines("turn {hold_count - i} 90").size, 1)
+      }
+    })
+
+    timed("suggest substitutes for them all", () => {
+      expect_count("substitutes", staff.ask_for_lines("suggest 1").size, 300)
+    })
+
+    server.crash_and_restart()
+    var after = server.connect_staff()
+    expect_count("holds", after.ask_for_lines("holds").size, hold_count)
+    expect_count(
+      "a page",
+      after.ask_for_lines("list 2000 1").count(line => line.contains(" too_far ")),
+      200,
+    )
+    expect_count("a version", after.ask_for_lines("show {climb_count} 2").size, 101)
   })
-
-  timed("suggest substitutes for them all", () => {
-    expect_count("substitutes", staff.ask_for_lines("suggest 1").size, 300)
-  })
-
-  _ = exec.stop(server, :kill, 10s)
-  restarted = start_server(port)
-  var after = connect(port, "staff {staff_token}")
-  expect_count("holds", after.ask_for_lines("holds").size, hold_count)
-  expect_count(
-    "a page",
-    after.ask_for_lines("list 2000 1").count(line => line.contains(" too_far ")),
-    200,
-  )
-  expect_count("a version", after.ask_for_lines("show {climb_count} 2").size, 101)
-  if exec.stop(restarted, :term, 20s) is not :exited(0) { panic("the server didn't stop cleanly") }
 }

@@ -1,33 +1,19 @@
 // What the scripts share: a client, and a wall of 5,000 holds and 10,000 climbs of 100 holds.
-import exec
 import net
 import tasks
 import server/listener
+import ./server { Server }
 
-pub const staff_token: Literal = "0123456789abcdef0123456789abcdef"
 pub const hold_count = 5_000
 pub const climb_count = 10_000
 pub const author_count = 20
 
 pub unique type Client { socket: net.Conn, connection: listener.Connection }
 
-pub fn dial(port: net.Port) -> Client {
+pub fn Client.new(port: net.Port) -> Client {
   socket = net.connect("127.0.0.1", port)
   connection = listener.wrap_outgoing(socket.id(), 2m)
   Client { socket, connection }
-}
-
-pub fn connect(port: net.Port, sign_in: Str) -> Client {
-  connect_unless_busy(port, sign_in) else panic("{sign_in} gave err busy")
-}
-
-pub fn connect_unless_busy(port: net.Port, sign_in: Str) -> Client? {
-  var client = dial(port)
-  client.connection.send("{sign_in}\n")
-  reply = client.line()
-  if reply == "err busy" { return none }
-  if reply != "ok" { panic("{sign_in} gave {reply}") }
-  client
 }
 
 // Sends text without waiting for a reply.
@@ -80,34 +66,16 @@ pub fn timed<E>(what: Str, work: fn() fails E) {
   Console.print("{what}: {(Clock.monotonic() - began).ms()} ms")
 }
 
-// It has the memory that README.md advises.
-pub fn start_server(port: net.Port) -> exec.Child {
-  program = Env.get("PROGRAM") else panic("PROGRAM isn't set")
-  command = exec.any_program(program, ["--listen", "127.0.0.1:{port}"])
-  start = exec.Start {
-    output: :pipe,
-    error: :inherit,
-    settings: [
-      exec.EnvVar { name: "STAFF_TOKENS", value: "sam:{staff_token}" },
-      exec.EnvVar { name: "STET_MEMORY", value: "1G" },
-    ],
-  }
-
-  :started(server) = exec.start(command, start) else panic("the server didn't start")
-  if Exec.stream(server, :output)?.next() is none { panic("the server didn't start") }
-  server
-}
-
 // Hold 1, and then 99 that are spread over the wall, none of them among the last hundred.
 fn spread_holds(seed: Int) -> Text {
   "1," + List.filled_by(99, i => "{2 + (seed + i * 47) % (hold_count - 101)}").join(",")
 }
 
-pub fn fill_wall(edit staff: Client, port: net.Port) {
+pub fn fill_wall(edit staff: Client, server: Server) {
   for i in 0..hold_count { _ = staff.ask("place jug {i % 100 * 10} {i / 100 * 10} 0") }
 
   var authors = List<Client>()
-  for i in 0..author_count { authors.push(connect(port, staff.enroll("m{i}"))) }
+  for i in 0..author_count { authors.push(server.connect(staff.enroll("m{i}"))) }
 
   top_row = List.filled_by(100, i => "{hold_count - i}").join(",")
   _ = authors[0].ask("set {top_row} Traverse")
@@ -118,7 +86,7 @@ pub fn fill_wall(edit staff: Client, port: net.Port) {
     }
   })
 
-  var latecomer = connect(port, staff.enroll("late"))
+  var latecomer = server.connect(staff.enroll("late"))
   latecomer.connection.send("set 1,2 One too many\n")
   if latecomer.line() != "err full" { panic("there was room for another climb") }
   staff.connection.send("place jug 0 0 0\n")

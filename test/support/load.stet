@@ -1,13 +1,11 @@
 // A wall on which every read is slow, and members who keep reading it until they're revoked.
-import net
 import random
 import tasks
-import ./gym {
-  Client, author_count, climb_count, connect, expect_count, hold_count, staff_token, timed,
-}
+import ./gym { Client, author_count, climb_count, expect_count, hold_count, timed }
+import ./server { Server }
 
 // Every climb has hold 1 and 99 others at random, and a reset has moved them all.
-pub fn fill_and_reset(edit staff: Client, port: net.Port) {
+pub fn fill_and_reset(edit staff: Client, server: Server) {
   var rng = random.new(1)
   for id in 1..=hold_count {
     (x, y) = (rng.below(1_500), rng.below(500))
@@ -15,7 +13,7 @@ pub fn fill_and_reset(edit staff: Client, port: net.Port) {
     _ = staff.ask("plan move {id} {x + 1} {y}")
   }
 
-  var authors = connect_members(edit staff, port, "author", author_count, 1)
+  var authors = connect_members(edit staff, server, "author", author_count, 1)
   tasks.each(edit authors, (i, author) => {
     var choices = random.new(i)
     for _ in 0..climb_count / author_count {
@@ -32,7 +30,7 @@ pub fn fill_and_reset(edit staff: Client, port: net.Port) {
 // Enrolls a group of members, and opens connections for each.
 pub fn connect_members(
   edit staff: Client,
-  port: net.Port,
+  server: Server,
   group: Str,
   members: Int,
   connections_each: Int,
@@ -40,7 +38,7 @@ pub fn connect_members(
   var clients = List<Client>()
   for i in 0..members {
     sign_in = staff.enroll("{group}_{i}")
-    for _ in 0..connections_each { clients.push(connect(port, sign_in)) }
+    for _ in 0..connections_each { clients.push(server.connect(sign_in)) }
   }
 
   clients
@@ -73,9 +71,9 @@ pub fn turn_shared_hold(edit staff: Client, times: Int) {
   }
 }
 
-pub fn revoke_in_time(port: net.Port, name: Str) {
+pub fn revoke_in_time(server: Server, name: Str) {
   began = Clock.monotonic()
-  var desk = connect(port, "staff {staff_token}")
+  var desk = server.connect_staff()
   _ = desk.ask("revoke {name}")
   if Clock.monotonic() - began >= 5s { panic("signing in and revoking took five seconds or more") }
 }
