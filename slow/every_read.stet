@@ -2,11 +2,11 @@
 // seconds, the largest change works, and no member is cut off. It takes about five minutes, and
 // runs as the scripts in test/ do.
 import tasks
-import /test/support/gym { Client }
+import /test/support/client { Client }
+import /test/support/load { ask_until_revoked, revoke_in_time, turn_shared_hold }
+import /test/support/members { enroll, enroll_group, max_connections_each }
 import /test/support/server { Server, with_server }
-import /test/support/load { ask_until_revoked, fill_and_reset, revoke_in_time, turn_shared_hold }
-
-const share = 50
+import /test/support/walls { fill_at_random_and_move_every_hold }
 
 type Habit =
   | suggests
@@ -49,13 +49,12 @@ fn send_and_read(edit tablet: Client, requests: Str, after: Duration) {
 }
 
 fn work_beside(edit staff: Client, server: Server, habit: Habit) {
-  var sign_ins = List<Text>()
-  for i in 0..10 { sign_ins.push(staff.enroll("{habit.name}_{i}")) }
+  sign_ins = enroll_group(edit staff, habit.name, 10)
   _ = tasks.all(
     () => {
       // Staff come and go while the members are still arriving.
       for i in 0..10 {
-        _ = staff.enroll("{habit.name}_idle_{i}")
+        _ = enroll(edit staff, "{habit.name}_idle_{i}")
         _ = tasks.sleep(1s)
         revoke_in_time(server, "{habit.name}_idle_{i}")
       }
@@ -63,9 +62,9 @@ fn work_beside(edit staff: Client, server: Server, habit: Habit) {
       turn_shared_hold(edit staff, 4)
       for i in 0..sign_ins.size { revoke_in_time(server, "{habit.name}_{i}") }
     },
-    () => tasks.each_index(sign_ins.size * share, i => {
+    () => tasks.each_index(sign_ins.size * max_connections_each, i => {
       _ = tasks.sleep(10ms * i)
-      var tablet = server.connect(sign_ins[i / share])
+      var tablet = server.connect(sign_ins[i / max_connections_each])
       keep_up(edit tablet, habit, i + 1)
     }),
   )
@@ -74,7 +73,7 @@ fn work_beside(edit staff: Client, server: Server, habit: Habit) {
 fn main() {
   with_server(server => {
     var staff = server.connect_staff()
-    fill_and_reset(edit staff, server)
+    fill_at_random_and_move_every_hold(edit staff, server)
     for habit in Habit.all {
       Console.print("every member {habit.name}")
       work_beside(edit staff, server, habit)

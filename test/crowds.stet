@@ -1,10 +1,11 @@
 // Whatever members do with their connections, and however many they open, eight staff get in and no
 // viewer is cut off. A scene has no memory limit, so this takes the built server.
 import tasks
-import ./support/gym { Client, expect_count }
+import ./support/client { Client }
+import ./support/members { enroll, enroll_group, max_connections_each }
+import ./support/report { expect_count }
 import ./support/server { Server, with_server }
 
-const share = 50
 const member_count = 18  // Their connections are more than the server has in all.
 const desk_count = 8
 
@@ -19,9 +20,8 @@ type Habit =
 
 fn open_crowd(edit staff: Client, server: Server, habit: Habit) -> List<Client> {
   var crowd = List<Client>()
-  for i in 0..member_count {
-    sign_in = staff.enroll("{habit.name}_{i}")
-    for _ in 0..share {
+  for i, sign_in in enroll_group(edit staff, habit.name, member_count) {
+    for _ in 0..max_connections_each {
       var tablet = server.dial()
       sent: Text = match habit {
         :says_nothing => ""
@@ -47,10 +47,11 @@ fn open_crowd(edit staff: Client, server: Server, habit: Habit) -> List<Client> 
 
 fn expect_room_for_staff(server: Server, habit: Habit) {
   var staff = server.connect_staff()
-  var viewer = server.connect(staff.enroll("{habit.name}_viewer"))
+  var viewer = server.connect(enroll(edit staff, "{habit.name}_viewer"))
   _ = viewer.ask("watch 160")
   _ = viewer.count_pushes("* hold ")
   crowd = open_crowd(edit staff, server, habit)
+  _ = enroll(edit staff, "{habit.name}_latecomer")  // Staff who were already in can still work.
 
   var desks = List<Client>()
   for _ in 0..desk_count { desks.push(server.connect_staff()) }

@@ -1,7 +1,9 @@
 // Changes every hold of the largest wall in one reset, on the built server. It prints how long that
 // takes, to compare with the move in full_wall.stet.
-import ./support/gym { Client, climb_count, expect_count, fill_wall, hold_count, timed }
+import ./support/client { Client }
+import ./support/report { expect_count, timed }
 import ./support/server { with_server }
+import ./support/walls { climb_count, fill_grid_with_unchanged_climbs, hold_count }
 
 // Plans to turn every hold. Returns a preview's mark, and what it says that the commit will reply.
 fn plan_reset(edit staff: Client) -> (Text, List<Text>) {
@@ -16,7 +18,7 @@ fn plan_reset(edit staff: Client) -> (Text, List<Text>) {
 fn main() {
   with_server(server => {
     var staff = server.connect_staff()
-    fill_wall(edit staff, server)
+    fill_grid_with_unchanged_climbs(edit staff, server)
     (mark, previewed) = plan_reset(edit staff)
 
     server.crash_and_restart()

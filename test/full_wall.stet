@@ -1,8 +1,10 @@
 // Runs the built server at its limits: 5,000 holds, and 10,000 climbs of 100 holds. All but the
 // first climb start on one hold, so moving that rechecks them all while viewers watch.
 import tasks
-import ./support/gym { Client, climb_count, expect_count, fill_wall, hold_count, timed }
+import ./support/client { Client }
+import ./support/report { expect_count, timed }
 import ./support/server { Server, with_server }
+import ./support/walls { climb_count, fill_grid_with_unchanged_climbs, hold_count }
 
 const viewer_count = 10
 
@@ -57,7 +59,7 @@ fn pass_over_climbs(server: Server) {
 fn main() {
   with_server(server => {
     var staff = server.connect_staff()
-    timed("fill the wall", () => fill_wall(edit staff, server))
+    timed("fill the wall", () => fill_grid_with_unchanged_climbs(edit staff, server))
     move_shared_hold(edit staff, server)
     pass_over_climbs(server)
 

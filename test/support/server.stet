@@ -3,7 +3,7 @@
 import exec
 import net
 import settings
-import ./gym { Client }
+import ./client { Client }
 
 const staff_token: Literal = "0123456789abcdef0123456789abcdef"
 
