@@ -197,32 +197,16 @@ fn change_wall(edit state: State, command: WallCommand) -> Text {
   claim if succeeds { state.stays_valid(old state) }
   claim if succeeds { tells_of_cancelled_work(result, old state, state) }
 
-  match command {
-    :place(hold) => "ok {state.place_hold(hold)}"
-    :move(id, point) => change_hold(edit state, id, Hold { ..state.hold(id), point })
-    :turn(id, angle) => change_hold(edit state, id, Hold { ..state.hold(id), angle })
-    :remove(id) => change_hold(edit state, id, none)
-    :restore(id) => {
-      planned = state.plan.get(id)
-      affected = state.restore_hold(id)
-      report_change(state, id, planned, affected)
-    }
-  }
-}
-
-fn change_hold(edit state: State, id: HoldId, now: Hold?) -> Text {
-  planned = state.plan.get(id)
-  affected = state.change_hold(id, now)
-  report_change(state, id, planned, affected)
-}
-
-// `planned` is the hold's entry in the plan before the change, if it had one.
-fn report_change(state: State, id: HoldId, planned: Hold??, affected: [ClimbId]) -> Text {
-  var items = affected_lines(state, affected)
-  if planned is some(hold) and state.find_planned(id) != hold {
-    items.push(lines.unplanned(id, hold))
+  fallout = match command {
+    :place(hold) => return "ok {state.place_hold(hold)}"
+    :move(id, point) => state.change_hold(id, Hold { ..state.hold(id), point })
+    :turn(id, angle) => state.change_hold(id, Hold { ..state.hold(id), angle })
+    :remove(id) => state.change_hold(id, none)
+    :restore(id) => state.restore_hold(id)
   }
 
+  var items = affected_lines(state, fallout.affected)
+  if fallout.cancelled is some(work) { items.push(lines.unplanned(work.id, work.hold)) }
   lines.listing(items)
 }
 

@@ -176,10 +176,10 @@ test "a hold can't come back to a full wall" {
   for _ in 3..5_000 { _ = state.place_hold(jug) }
   expect state.restore_hold(HoldId(4)) fails :full
   expect state.restore_hold(HoldId(9_999)) fails :no_hold
-  expect state.restore_hold(HoldId(1)) == []
+  expect state.restore_hold(HoldId(1)) == Fallout {}
 
   _ = state.change_hold(HoldId(5), none)
-  expect state.restore_hold(HoldId(4)) == [] and state.hold(HoldId(4)) == jug
+  expect state.restore_hold(HoldId(4)) == Fallout {} and state.hold(HoldId(4)) == jug
 }
 
 test "a full planned wall takes no more holds, even to undo a planned removal" {

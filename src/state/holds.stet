@@ -19,15 +19,18 @@ pub fn State.place_hold(edit self, hold: Hold) -> HoldId {
 
 pub fn State.hold(self, id: HoldId) -> Hold { @holds.get(id) else fail Rejection.no_hold }
 
-// Moves or turns a hold, or removes it if `now` is none. Returns the climbs that were affected.
-pub fn State.change_hold(edit self, id: HoldId, now: Hold?) -> List<ClimbId> {
+// What a change to one hold did to the climbs and to the plan.
+pub data Fallout { affected: List<ClimbId> = [], cancelled: PlannedWork? = none }
+
+// Moves or turns a hold, or removes it if `now` is none.
+pub fn State.change_hold(edit self, id: HoldId, now: Hold?) -> Fallout {
   claim if succeeds { @stays_valid(old self) }
   claim succeeds == ((old @holds).row(id) is not none)
   claim if succeeds { @has_changed_one(old self, id, now, result) }
   claim if fails { identical(self, old self) }
 
-  if now == @hold(id) { return [] }
-  @change_holds(only(id, now))
+  if now == @hold(id) { return Fallout {} }
+  @change_one(id, now)
 }
 
 pub spec fn State.last_stood(self, id: HoldId) -> Hold? { @holds.row(id) else @taken_down.row(id) }
@@ -37,8 +40,8 @@ fn State.hold_to_restore(self, id: HoldId) -> Hold {
   @holds.get(id) else @taken_down.get(id) else fail Rejection.no_hold
 }
 
-// Puts a removed hold back. Returns the climbs that were affected.
-pub fn State.restore_hold(edit self, id: HoldId) -> List<ClimbId> {
+// Puts a removed hold back.
+pub fn State.restore_hold(edit self, id: HoldId) -> Fallout {
   claim if succeeds { @stays_valid(old self) }
   spec has_room = (old @holds).row(id) is not none or (old @holds).size() < 5_000
   claim succeeds == ((old self).last_stood(id) is not none and has_room)
@@ -47,9 +50,14 @@ pub fn State.restore_hold(edit self, id: HoldId) -> List<ClimbId> {
   }
 
   hold = @hold_to_restore(id)
-  if @holds.has(id) { return [] }
+  if @holds.has(id) { return Fallout {} }
   if @holds.size() >= max_holds { fail Rejection.full }
-  @change_holds(only(id, hold))
+  @change_one(id, hold)
+}
+
+fn State.change_one(edit self, id: HoldId, now: Hold?) -> Fallout {
+  cancelled = @work_cancelled_by(id, now)
+  Fallout { affected: @change_holds(only(id, now)), cancelled }
 }
 
 fn only(id: HoldId, now: Hold?) -> Changes {
@@ -61,18 +69,24 @@ fn only(id: HoldId, now: Hold?) -> Changes {
 }
 
 // That hold is now as given, and the others are as they were. If it really changed, each climb that
-// uses it is listed once, and has a new version. The other climbs are left alone.
+// uses it is listed once, and has a new version. The other climbs are left alone. Whatever else had
+// been planned for the hold is given as cancelled.
 pub spec fn State.has_changed_one(
   self,
   earlier: State,
   id: HoldId,
   now: Hold?,
-  affected: [ClimbId],
+  fallout: Fallout,
 ) -> Bool {
   if now == earlier.holds.row(id) {
-    affected.size == 0 and identical(self, earlier)
+    fallout.affected.size == 0 and fallout.cancelled is none and identical(self, earlier)
   } else {
-    @has_changed(earlier, only(id, now), affected)
+    @has_changed(earlier, only(id, now), fallout.affected)
+      and if earlier.plan.row(id) is some(planned) and planned != now {
+        fallout.cancelled == PlannedWork { id, hold: planned }
+      } else {
+        fallout.cancelled is none
+      }
   }
 }
 

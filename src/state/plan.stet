@@ -1,12 +1,15 @@
 // The plan for the next reset, which all staff share.
 part of state
 
+// What's planned for one hold, which is none if it's to be removed.
+pub data PlannedWork { id: HoldId, hold: Hold? }
+
 // The hold as it is on the planned wall.
 pub spec fn State.as_planned(self, id: HoldId) -> Hold? {
   if @plan.row(id) is some(planned) { planned } else { @holds.row(id) }
 }
 
-pub fn State.find_planned(self, id: HoldId) -> Hold? {
+fn State.find_planned(self, id: HoldId) -> Hold? {
   if @plan.get(id) is some(planned) { planned } else { @holds.get(id) }
 }
 
@@ -69,6 +72,13 @@ pub fn State.plan_to_restore(edit self, id: HoldId) {
 // Only the end result counts, so a hold that would end up as it is now isn't in the plan.
 fn State.set_planned(edit self, id: HoldId, planned: Hold?) {
   if planned == @holds.get(id) { @plan.remove(id) } else { @plan.put(id, planned) }
+}
+
+// Changing a hold at once drops it from the plan. That cancels its planned work, unless it does
+// just what was planned.
+fn State.work_cancelled_by(self, id: HoldId, now: Hold?) -> PlannedWork? {
+  planned = try @plan.get(id)
+  if planned == now { none } else { PlannedWork { id, hold: planned } }
 }
 
 pub fn State.discard_plan(edit self) { @plan.clear() }
