@@ -1,5 +1,7 @@
 // The commands that write. Each returns its reply. It edits a draft of the State, which is
 // discarded if the command is rejected.
+part proofs/commands
+
 import ./climb { ClimbId, Version }
 import ./lines
 import ./people { Actor, Caller, Name, TokenHash }
@@ -244,27 +246,4 @@ fn run_for_member(edit state: State, command: MemberCommand, now: Moment) -> Tex
       "ok"
     }
   }
-}
-
-// **Suggestions.** The author can accept any of them as it's given, and the climb then needs the
-// span that it showed. This is only here to be proved, and nothing calls it.
-pub fn suggestion_is_kept(
-  edit state: State,
-  id: ClimbId,
-  at: Size,
-  token: TokenHash,
-  now: Moment,
-) -> Bool fails nothing {
-  claim result
-
-  climb = state.climbs.get(id) else return true
-  author = Caller.member(climb.author, token)
-  if not state.admits(author) { return true }
-  search = queries.Search(state, id) catch _ { return false }
-  offered = search.suggestions()
-  taken = offered.get(at) else return true
-
-  accept = MemberCommand.accept(id, climb.version, taken.replaced, taken.id, taken.hold)
-  _ = run(edit state, author, :member(accept), now) catch _ { return false }
-  state.climbs.get(id) is some(mended) and mended.route.span_needed() == taken.span_needed
 }
