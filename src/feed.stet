@@ -2,40 +2,38 @@
 part proofs/feed
 
 import bitset { BitSet }
-import ./climb { Climb, ClimbId }
+import ./climb { ClimbId }
+import ./listed { Listed }
 import ./news { Stamp, Subject }
-import ./reach
-import ./route { Filter, Status }
+import ./route { Filter }
 import ./state { State }
 import ./wall { Hold, HoldId, Span }
 
 const batch_size = 100
 
-// How a hold or a climb now is, or none if it has gone or is left out. It replaces what the viewer
-// had.
-pub type Update = hold(HoldId, Hold?) | climb(ClimbId, (Climb, Status)?)
+// How a hold or a climb now is. It replaces what the viewer had.
+pub type Update =
+  | hold(HoldId, Hold?)  // This has none if the hold has gone.
+  | climb(Listed)
+  | unlisted(ClimbId)  // The climb has gone, or is left out.
 
-fn Update.is_gone(self) -> Bool { self is :hold(_, none) | :climb(_, none) }
+fn Update.is_gone(self) -> Bool { self is :hold(_, none) | :unlisted(_) }
 
 fn Update.subject(self) -> Subject {
   match self {
     :hold(id, _) => :hold(id)
-    :climb(id, _) => :climb(id)
+    :climb(listed) => :climb(listed.id)
+    :unlisted(id) => :climb(id)
   }
 }
 
-// It has the hold or the climb as it is in `state`, and a climb's status is the one for `span`. A
-// climb is none exactly when it doesn't belong on the viewer's list.
+// It has the hold or the climb as it is in `state`. A climb is unlisted exactly when it doesn't
+// belong on the viewer's list.
 spec fn Update.is_true(self, state: State, span: Span, filter: Filter) -> Bool {
   match self {
     :hold(id, now) => state.holds.row(id) == now
-    :climb(id, none) => not state.lists(id, span, filter)
-    :climb(id, some((climb, status))) => {
-      state.climbs.row(id) == climb
-        and state.lists(id, span, filter)
-        and (status is :reachable) == not reach.has_no_chain(climb.route.slots, span)
-        and (status is :broken) == route.is_broken(climb.route.slots)
-    }
+    :climb(listed) => listed.is_true(state, span, filter)
+    :unlisted(id) => not state.lists(id, span, filter)
   }
 }
 
@@ -91,8 +89,8 @@ pub fn Feed.next_batch(self, state: State) -> Batch {
     every update in result.updates {
       match update {
         :hold(_, _) => true
-        :climb(_, some((_, status))) => status is not :too_far | :broken
-        :climb(id, none) => @shown.has(Int(id))
+        :climb(listed) => listed.status is not :too_far | :broken
+        :unlisted(id) => @shown.has(Int(id))
       }
     }
   }
@@ -118,7 +116,7 @@ pub fn Feed.next_batch(self, state: State) -> Batch {
     through = stamp
     update = update_about(state, subject, @span, @filter)
     if stamp <= @began and update.is_gone() { continue }
-    if update is :climb(id, none) and @has_left_out(id) { continue }
+    if update is :unlisted(id) and @has_left_out(id) { continue }
     updates.push(update)
   }
 
@@ -163,9 +161,9 @@ fn update_about(state: State, subject: Subject, span: Span, filter: Filter) -> U
   match subject {
     :hold(id) => :hold(id, state.holds.get(id))
     :climb(id) => {
-      climb = state.climbs.get(id) else return :climb(id, none)
+      climb = state.climbs.get(id) else return :unlisted(id)
       status = climb.route.status(span)
-      :climb(id, if filter.shows(status) { (climb, status) } else { none })
+      if filter.shows(status) { :climb(Listed { id, climb, status }) } else { :unlisted(id) }
     }
   }
 }

@@ -1,8 +1,8 @@
 // Words the lines that clients are sent.
 import ./climb { Climb, ClimbId, Version }
 import ./feed { Batch, Update }
+import ./listed { Listed }
 import ./preview { Preview }
-import ./route { Status }
 import ./state { Ascent, AscentKey, Snapshot }
 import ./substitutes { Suggestion }
 import ./wall { Hold, HoldId, Span }
@@ -24,17 +24,17 @@ fn describe(on_wall: Hold) -> Text {
   "{on_wall.kind.name} {on_wall.point.x} {on_wall.point.y} {on_wall.angle}"
 }
 
-// `status` is the one for the viewer's span.
-pub fn climb(id: ClimbId, listed: Climb, status: Status) -> Text {
+pub fn climb(listed: Listed) -> Text {
+  shown = listed.climb
   fields: List<Text> = [
-    "climb {id} {status.name}",
-    "version={listed.version}",
-    "needs={span_or_dash(listed.route.span_needed())}",
-    "author={listed.author}",
-    "editors={joined(listed.editors.map(editor => "{editor}"))}",
-    "holds={ids(listed.route.ids())}",
-    "changed={ids(listed.changed_holds().map(slot => slot.id))}",
-    "title={listed.title}",
+    "climb {listed.id} {listed.status.name}",
+    "version={shown.version}",
+    "needs={span_or_dash(shown.route.span_needed())}",
+    "author={shown.author}",
+    "editors={joined(shown.editors.map(editor => "{editor}"))}",
+    "holds={ids(shown.route.ids())}",
+    "changed={ids(shown.changed_holds().map(slot => slot.id))}",
+    "title={shown.title}",
   ]
   fields.join(" ")
 }
@@ -49,8 +49,8 @@ pub fn pushes(batch: Batch) -> Text {
 fn update(pushed: Update) -> Text {
   match pushed {
     :hold(id, now) => hold(id, now)
-    :climb(id, some((listed, status))) => climb(id, listed, status)
-    :climb(id, none) => "climb {id} gone"
+    :climb(listed) => climb(listed)
+    :unlisted(id) => "climb {id} gone"
   }
 }
 

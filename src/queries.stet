@@ -1,12 +1,12 @@
 // The commands that only read. Each returns its reply.
 import ./climb { Climb, ClimbId }
 import ./lines
+import ./listed { Listed }
 import ./people { Caller }
 import ./preview
 import ./protocol { Query }
-import ./reach
 import ./rejection { Rejection }
-import ./route { Filter, Route, Status }
+import ./route { Filter, Route }
 import ./state { AscentKey, State }
 import ./substitutes { Suggestion }
 import ./wall { Hold, HoldId, Span }
@@ -20,7 +20,7 @@ pub fn run(state: State, caller: Caller, query: Query) -> Text {
     :holds => lines.listing(state.holds.all().map(row => lines.hold(row.key(), row.value())))
     :list(span, filter, after) => {
       page = page_of_climbs(state, span, filter, after)
-      lines.listing(page.map(each => lines.climb(each.id, each.climb, each.status)))
+      lines.listing(page.map(lines.climb))
     }
     :chain(id, span) => {
       chain = state.climb(id).route.chain(span) else fail Rejection.unreachable
@@ -38,16 +38,6 @@ pub fn run(state: State, caller: Caller, query: Query) -> Text {
       lines.listing(lines.preview(preview.of(state)))
     }
   }
-}
-
-data Listed { id: ClimbId, climb: Climb, status: Status }
-
-// It belongs on the list, and has the climb as it is in `state`, with the status for `span`.
-spec fn Listed.is_true(self, state: State, span: Span, filter: Filter) -> Bool {
-  state.lists(@id, span, filter)
-    and state.climbs.row(@id) == @climb
-    and (@status is :reachable) == not reach.has_no_chain(@climb.route.slots, span)
-    and (@status is :broken) == route.is_broken(@climb.route.slots)
 }
 
 spec fn is_after(id: ClimbId, after: ClimbId?) -> Bool {

@@ -19,7 +19,7 @@ pub fn viewer_is_level(
   var feed = Feed(states[0], span, filter)
   var heard: Update = match subject {
     :hold(id) => :hold(id, none)
-    :climb(id) => :climb(id, none)
+    :climb(id) => :unlisted(id)
   }
 
   spec var is_level = true
@@ -48,7 +48,9 @@ spec fn Feed.covers(self, state: State, heard: Update) -> Bool {
 
 // A feed that leaves climbs out knows which ones the viewer has.
 spec fn Feed.remembers(self, heard: Update) -> Bool {
-  if @filter is :reachable and heard is :climb(id, now) { @shown.has(Int(id)) == (now is not none) }
+  if @filter is :reachable and heard.subject() is :climb(id) {
+    @shown.has(Int(id)) == not heard.is_gone()
+  }
 }
 
 proof fn change_is_covered(feed: Feed, earlier: State, later: State, heard: Update) {
