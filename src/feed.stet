@@ -1,8 +1,8 @@
 // A viewer's live list: first everything that's on the wall, and then whatever changes.
 part proofs/feed
 
-import bitset { BitSet }
 import ./climb { ClimbId }
+import ./climb_set { ClimbSet }
 import ./listed { Listed }
 import ./news { Stamp, Subject }
 import ./route { Filter }
@@ -45,8 +45,9 @@ pub type Feed {
   span: Span,
   filter: Filter,
   began: Stamp,
-  sent: Stamp? = none,       // This is none until the first batch.
-  shown: BitSet = BitSet(),  // The climbs on the viewer's list. It's kept only for `:reachable`.
+  sent: Stamp? = none,  // This is none until the first batch.
+  // The climbs on the viewer's list. It's kept only for `:reachable`.
+  shown: ClimbSet = ClimbSet(),
 }
 
 pub fn Feed.new(state: State, span: Span, filter: Filter) -> Feed {
@@ -68,9 +69,7 @@ spec fn Feed.may_skip(self, state: State, subject: Subject) -> Bool {
   }
 }
 
-fn Feed.has_left_out(self, id: ClimbId) -> Bool {
-  @filter is :reachable and not @shown.has(Int(id))
-}
+fn Feed.has_left_out(self, id: ClimbId) -> Bool { @filter is :reachable and not @shown.has(id) }
 
 // Returns the next updates to push.
 pub fn Feed.next_batch(self, state: State) -> Batch {
@@ -90,7 +89,7 @@ pub fn Feed.next_batch(self, state: State) -> Batch {
       match update {
         :hold(_, _) => true
         :climb(listed) => listed.status is not :too_far | :broken
-        :unlisted(id) => @shown.has(Int(id))
+        :unlisted(id) => @shown.has(id)
       }
     }
   }
@@ -143,7 +142,7 @@ pub fn Feed.advance(edit self, receipt: Receipt) {
   claim @sent == receipt.through
   claim if @filter is :reachable {
     every id: ClimbId {
-      @shown.has(Int(id)) == receipt.leaves_shown(id, (old @shown).has(Int(id)))
+      @shown.has(id) == receipt.leaves_shown(id, (old @shown).has(id))
     }
   }
 
@@ -151,7 +150,7 @@ pub fn Feed.advance(edit self, receipt: Receipt) {
   if @filter is :everything { return }
   for mention in receipt.mentions {
     :climb(id) = mention.subject else continue
-    if mention.is_gone { @shown.remove(Int(id)) } else { @shown.add(Size(Int(id))) }
+    if mention.is_gone { @shown.remove(id) } else { @shown.add(id) }
   }
 }
 
