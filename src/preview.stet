@@ -4,7 +4,6 @@ part proofs/preview
 import codec
 import sha256
 import ./climb { Climb, ClimbId, Version }
-import ./lines
 import ./reach
 import ./route { Route, is_changed }
 import ./state { State }
@@ -42,9 +41,18 @@ pub fn basis_of(state: State) -> Basis {
 }
 
 // A mark isn't saved anywhere, so it's as good after a restart, and from any connection.
+//
+// Nobody sees the text that's hashed. It only looks like a reply, and mustn't be reworded along
+// with one, since that would make stale each mark that an earlier build gave.
 pub fn Basis.mark(self) -> Text {
   var text: Text = "{@plan_revision}\n"
-  for (id, hold) in @holds { text.add("{lines.hold(id, hold)}\n") }
+  for (id, planned) in @holds {
+    text.add(match planned {
+      some(hold) => "hold {id} {hold.kind.name} {hold.point.x} {hold.point.y} {hold.angle}\n"
+      none => "hold {id} gone\n"
+    })
+  }
+
   for (id, version) in @climbs { text.add("climb {id} {version}\n") }
   codec.hex(sha256.sha256(text)[..16])
 }
