@@ -12,6 +12,7 @@ import server/rules
 import server/saved_state
 import server/saved_state_disk
 import server/store
+import ./connections
 import ./state { database }
 import ./talk
 
@@ -36,7 +37,7 @@ fn serve(address: net.Address, staff_tokens: config.Tokens) {
   has_listened = listener.serve(
     address.host,
     address.port,
-    talk.options,
+    connections.listener_options,
     port => Console.line("listening on {address.line_with_port(port)}"),
     connection => talk.handle_connection(edit connection, staff_tokens),
     talk.send_goodbye,

@@ -102,18 +102,6 @@ test "a revoked member's connection ends at their next request, whatever it is" 
   })
 }
 
-test "a member who opens connections without end doesn't shut out the staff" {
-  set_time_limit(120s)
-  with_server(() => {
-    token = join("ann")
-    var opened = 0
-    while send("tablet-{opened}", "member ann {token}\nwatch 100").starts_with("ok") { opened += 1 }
-
-    sign_in_staff("front desk")
-    expect send("front desk", "revoke ann") == "ok"
-  })
-}
-
 test "a member's token is neither saved nor logged" {
   with_server(() => {
     since = checkpoint()

@@ -1,81 +1,32 @@
 // Handles one connection. A write gets its reply only once it's on disk, and a read sees only
 // what's on disk.
-import codec
 import error
 import net
-import server/auth_throttle
 import server/config
 import server/listener
-import server/rate
-import server/rules
-import server/slots
-import ./commands
+import ./connections
 import ./feed { Feed }
 import ./lines
 import ./people { Caller }
 import ./protocol
 import ./reading { read_as }
 import ./rejection { Rejection }
+import ./sign_in
 import ./state { database }
+import ./writing
 
 const max_line_size = 4_096
 const signed_in_idle_timeout = 30m
 
-// History is never removed, so this limits how fast one member can fill the disk. It goes by token,
-// so that whoever has a lost tablet can't use up its owner's writes.
-const member_writes = rate.Rate { name: "member writes", n: 2_000, per: 24h, burst: 2_000 }
-
-// A viewer may stay for good, so without this one member could take all of the members' room. It
-// goes by token, so that whoever has a lost tablet can't keep its owner out once they have a new
-// one.
-const member_connections = slots.Limit { name: "member connections", max_per_key: 50 }
-
-const min_staff_connections = 8
-
-pub const options: listener.Options = listener.Options {
-  idle_timeout: 30s,
-  request_read_timeout: 30s,
-  shutdown_timeout: 4s,
-  files_per_connection: 0,
-  queues_new_callers: false,  // or staff would wait in line behind busy members to sign in
-
-  // Two in three may be members', at 1 MB each. Of the rest, only the staff's use much.
-  memory_per_connection: (2 << 20) / 3,
-}
-
-// Members leave a third of the listener's connections for staff, and for clients who have yet to
-// sign in, whom a full listener evicts. That also keeps them under the three quarters at which it
-// begins to refuse a busy address, which the staff may share.
-fn room_for_members() -> slots.Limit {
-  total = options.effective_max_connections()
-  slots.Limit {
-    name: "room for members",
-    max_per_key: total - max(total / 3, min_staff_connections),
-  }
-}
-
 pub fn handle_connection(edit connection: listener.Connection, staff_tokens: config.Tokens) {
-  admit(edit connection, staff_tokens) catch Rejection(reason) {
-    connection.send("err {reason.name}\n")
-  }
-}
-
-fn admit(edit connection: listener.Connection, staff_tokens: config.Tokens) {
   connection.mark_idle()  // A shutdown doesn't wait for a connection that is between requests.
   first_line = connection.read_line(max_line_size)
-  caller = sign_in(connection.socket, first_line, staff_tokens)
-  match caller {
-    :staff => converse(edit connection, caller)
-    :member(_, token) => {
-      take_place(member_connections, codec.hex(token), () => {
-        take_place(room_for_members(), "all", () => converse(edit connection, caller))
-      })
-    }
+  {
+    caller = sign_in.identify(connection.socket, first_line, staff_tokens)
+    connections.with_place_for(caller, () => converse(edit connection, caller))
+  } catch Rejection(reason) {
+    connection.send("err {reason.name}\n")
   }
-}
-
-fn take_place<E>(limit: slots.Limit, key: Str, stay: fn() fails E | Rejection) {
-  slots.try_run(limit, key, stay) else fail Rejection.busy
 }
 
 fn converse(edit connection: listener.Connection, caller: Caller) {
@@ -140,30 +91,6 @@ fn push_until_request(
   }
 }
 
-fn sign_in(socket: net.Conn, line: [u8], staff_tokens: config.Tokens) -> Caller {
-  match protocol.parse_sign_in(line) else fail Rejection.denied {
-    :staff(token) => {
-      _ = verified(auth_throttle.verify_token_text(socket, token, staff_tokens))
-      :staff
-    }
-    :member(name, token) => {
-      caller = Caller.member(name, people.hash_token(token))
-      source = auth_throttle.from_conn(socket).unless_long_token_text(token)
-      verified(auth_throttle.attempt(source, () => {
-        if database.state().admits(caller) { some(caller) } else { none }
-      }))
-    }
-  }
-}
-
-fn verified<T: Owned>(take outcome: auth_throttle.Outcome<T>) -> T {
-  match take outcome {
-    :valid(who) => who
-    :invalid => fail Rejection.denied
-    :try_later => fail Rejection.busy
-  }
-}
-
 fn respond(caller: Caller, line: [u8], edit live: Feed?) -> Text {
   // This covers the requests that never reach the store. The rest are checked there again.
   if not database.state().admits(caller) { fail Rejection.denied }
@@ -178,16 +105,7 @@ fn respond(caller: Caller, line: [u8], edit live: Feed?) -> Text {
     }
     :query(query) => reading.answer(caller, query)
     :suggest(id) => reading.suggest(caller, id)
-    :command(command) => {
-      if caller is :member(_, token) and not rate.spend(member_writes, codec.hex(token), 1) {
-        fail Rejection.busy
-      }
-
-      database.change(rules.no_caller(), (state, tx) => {
-        if command is :staff(:revoke(_)) { tx.allow_when_full() }
-        commands.run(edit state, caller, command, tx.now)
-      })
-    }
+    :command(command) => writing.carry_out(caller, command)
   }
 }
 

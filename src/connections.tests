@@ -89,6 +89,18 @@ test "a member gets in exactly while their token has fewer than 50 connections" 
   })
 }
 
+test "a member who opens connections without end doesn't shut out the staff" with scenarios {
+  set_time_limit(120s)
+  with_server(() => {
+    token = join("ann")
+    var opened = 0
+    while send("tablet-{opened}", "member ann {token}\nwatch 100").starts_with("ok") { opened += 1 }
+
+    sign_in_staff("front desk")
+    expect send("front desk", "revoke ann") == "ok"
+  })
+}
+
 // Otherwise a member could leave any number of them waiting, in the room that's kept for staff.
 test "a connection that's ending counts until its last replies have been sent" with scenarios {
   set_time_limit(120s)
