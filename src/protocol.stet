@@ -8,6 +8,8 @@ import ./wall { Angle, Coordinate, Hold, HoldId, Kind, Point, Span }
 
 pub type SignIn = staff(token: Text) | member(name: Name, token: Text)
 
+// `suggest` only reads, but it isn't a Query. Those are answered while the state is held, and its
+// search is too long for that, so it runs on a copy of what it needs (see reading.stet).
 pub type Request =
   | query(Query)
   | suggest(ClimbId)

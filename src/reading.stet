@@ -18,20 +18,24 @@ type Queue = quick | history | searches
 
 type View<T: Any> = pure fn(State) -> T fails Rejection allowing marks.Rows
 
-// This is for a view that's quick, and doesn't need the disk.
-pub fn read_as<T: Copy + Owned>(caller: Caller, view: View<T>) -> T {
-  in_turn(caller, :quick, () => read_now(caller, view))
+// A member waits for their turn first. This is for a view that's quick, and doesn't need the disk.
+pub fn read_in_turn<T: Copy + Owned>(caller: Caller, view: View<T>) -> T {
+  in_turn(caller, :quick, () => read_without_waiting(caller, view))
 }
 
 pub fn answer(caller: Caller, query: Query) -> Text {
   queue: Queue = if query is :show(_, _) | :ascents(_, _) { :history } else { :quick }
-  in_turn(caller, queue, () => read_now(caller, state => queries.run(state, caller, query)))
+  in_turn(
+    caller,
+    queue,
+    () => read_without_waiting(caller, state => queries.run(state, caller, query)),
+  )
 }
 
 // The search is long, so it runs on another thread, and without the state.
 pub fn suggest(caller: Caller, id: ClimbId) -> Text {
   in_turn(caller, :searches, () => {
-    search = read_now(caller, state => Search(state, id))
+    search = read_without_waiting(caller, state => Search(state, id))
     cores.compute(() => search.run()) else fail Rejection.busy
   })
 }
@@ -42,7 +46,8 @@ fn in_turn<T: Owned, E>(caller: Caller, queue: Queue, work: fn() -> T fails E | 
   slots.run_when_free(queue.name, () => 1, forever, work) else fail Rejection.busy
 }
 
-fn read_now<T: Copy + Owned>(caller: Caller, view: View<T>) -> T {
+// This is only for a caller whose turn has come.
+fn read_without_waiting<T: Copy + Owned>(caller: Caller, view: View<T>) -> T {
   store.read_state(database.state(), state => {
     if not state.admits(caller) { fail Rejection.denied }
     view(state)

@@ -1,5 +1,6 @@
-// Handles one connection. A write gets its reply only once it's on disk, and a read sees only
-// what's on disk.
+// The conversation on one connection. The client signs in and is given a place, and then each
+// request is parsed and handed to reading.stet or writing.stet. A write gets its reply only once
+// it's on disk, and a read sees only what's on disk.
 import error
 import net
 import server/config
@@ -9,7 +10,7 @@ import ./feed { Feed }
 import ./lines
 import ./people { Caller }
 import ./protocol
-import ./reading { read_as }
+import ./reading { read_in_turn }
 import ./rejection { Rejection }
 import ./sign_in
 import ./state { database }
@@ -29,8 +30,21 @@ pub fn handle_connection(edit connection: listener.Connection, staff_tokens: con
   }
 }
 
+// Welcomes a caller who has signed in, and answers their requests until a failure ends that.
 fn converse(edit connection: listener.Connection, caller: Caller) {
-  answer_requests(edit connection, caller) catch e {
+  {
+    connection.send("ok\n")
+    var live: Feed? = none
+    loop {
+      line = next_request(edit connection, caller, edit live)
+      reply = reply_to(line, caller, edit live) catch Rejection(reason) {
+        if reason.ends_connection() { fail reason }
+        "err {reason.name}"
+      }
+
+      connection.send("{reply}\n")
+    }
+  } catch e {
     match e {
       Rejection(reason) => connection.send("err {reason.name}\n")
       error.Error(failure) => {
@@ -45,27 +59,19 @@ fn converse(edit connection: listener.Connection, caller: Caller) {
   connection.flush()
 }
 
-// Welcomes a caller who has signed in, and answers them until a failure ends the connection.
-fn answer_requests(edit connection: listener.Connection, caller: Caller) {
-  connection.send("ok\n")
-
-  var live: Feed? = none
-  loop {
-    line = if edit live is some(feed) {
-      push_until_request(edit connection, caller, edit feed)
-    } else {
-      connection.idle_timeout = signed_in_idle_timeout
-      connection.mark_idle()
-      connection.read_line(max_line_size)
-    }
-
-    reply = respond(caller, line, edit live) catch Rejection(reason) {
-      if reason.ends_connection() { fail reason }
-      "err {reason.name}"
-    }
-
-    connection.send("{reply}\n")
+// `live` is the caller's live list, if they're watching.
+fn next_request(
+  edit connection: listener.Connection,
+  caller: Caller,
+  edit live: Feed?,
+) -> List<u8> {
+  if edit live is some(feed) {
+    return push_until_request(edit connection, caller, edit feed)
   }
+
+  connection.idle_timeout = signed_in_idle_timeout
+  connection.mark_idle()
+  connection.read_line(max_line_size)
 }
 
 // Keeps a viewer's list up to date, and returns their next request.
@@ -77,7 +83,7 @@ fn push_until_request(
   connection.idle_timeout = forever  // A viewer may only listen. TCP keepalive drops a dead one.
   loop {
     // A batch is far larger than its lines, so it isn't kept while they wait for a slow viewer.
-    (pushes, receipt) = read_as(caller, state => {
+    (pushes, receipt) = read_in_turn(caller, state => {
       batch = feed.next_batch(state)
       (lines.pushes(batch), batch.receipt())
     })
@@ -91,12 +97,12 @@ fn push_until_request(
   }
 }
 
-fn respond(caller: Caller, line: [u8], edit live: Feed?) -> Text {
+fn reply_to(line: [u8], caller: Caller, edit live: Feed?) -> Text {
   // This covers the requests that never reach the store. The rest are checked there again.
   if not database.state().admits(caller) { fail Rejection.denied }
   match protocol.parse(line) {
     :watch(span, filter) => {
-      live = read_as(caller, state => Feed(state, span, filter))
+      live = read_in_turn(caller, state => Feed(state, span, filter))
       "ok"
     }
     :unwatch => {
