@@ -49,7 +49,7 @@ spec fn Feed.covers(self, state: State, heard: Update) -> Bool {
 // A feed that leaves climbs out knows which ones the viewer has.
 spec fn Feed.remembers(self, heard: Update) -> Bool {
   if @filter is :reachable and heard.subject() is :climb(id) {
-    @shown.has(id) == not heard.is_gone()
+    @shown.has(id) == (heard is not :unlisted(_))
   }
 }
 
